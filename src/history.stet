@@ -1,0 +1,46 @@
+// The latest batches of changed files, numbered from 1. This is all that connections share.
+import shared_state { SharedState, Table, Visitor }
+
+// Older batches are forgotten once the history takes about this many bytes.
+const max_history_size = 64 << 20
+
+// Roughly what it takes to keep a batch or a name, apart from the text.
+const overhead = 64
+
+pub shared port Batches = SharedState<History>
+
+// Previews read a batch without copying it.
+pub type Batch = Frozen<List<Text>>
+
+pub type History {
+  max_size: Int,
+  batches: Table<Int, Batch> = Table(),
+  size: Int = 0,
+  oldest: Int = 1,
+  pub readonly latest: Int = 0,
+}
+
+fn History.visit_tables(edit self, edit visitor: Visitor) { @batches.visit(edit visitor) }
+
+pub fn new() -> SharedState<History> {
+  shared_state.new(History { max_size: max_history_size }, History.visit_tables)
+}
+
+fn size_of(batch: Batch) -> Int { overhead + batch.value.sum(file => overhead + file.size) }
+
+// Adds a batch, and returns its number.
+pub fn History.publish(edit self, take batch: Batch) -> Int {
+  @size += size_of(batch)
+  while @size > @max_size and @oldest <= @latest {
+    @size -= size_of(@batches.at(@oldest))
+    @batches.remove(@oldest)
+    @oldest += 1
+  }
+
+  @latest += 1
+  @batches.put(@latest, batch)
+  @latest
+}
+
+// Returns none if the batch has been forgotten, or hasn't been published yet.
+pub fn History.batch(self, number: Int) -> Batch? { @batches.get(number) }

@@ -1,0 +1,80 @@
+// These tests run the real main on a simulated network and clock.
+import json
+import tasks
+import server/scenarios { checkpoint, send_sigterm, wait, write_bytes }
+
+with scenarios
+
+fn with_broker(scenario: fn()) { scenarios.run(main, settings: ["--port", "8090"], scenario) }
+
+// Sends text on the named connection, which stays open, and returns the lines that arrive.
+fn exchange(connection: Str, text: Str) -> List<Text> {
+  write_bytes(connection, text, 1s).bytes().utf8_lossy().lines().map(line => copy line)
+}
+
+fn send(connection: Str, line: Str) -> List<Text> { exchange(connection, "{line}\n") }
+
+fn receive(connection: Str) -> List<Text> { exchange(connection, "") }
+
+fn publish(changed: List<Text>, watcher: Str = "watcher") -> List<Text> {
+  send(watcher, `{"type":"publish","changed":` + json.encode(changed) + "}")
+}
+
+fn published(batch: Int) -> Text { `{"type":"published","batch":` + "{batch}}" }
+
+fn error(reason: Str) -> Text { `{"type":"error","reason":` + json.quote(reason) + "}" }
+
+// Expects that a line gets this error and nothing else, and that the connection is then closed.
+fn expect_refused(connection: Str, line: Str, reason: Str) {
+  reply = write_bytes(connection, "{line}\n", 1s)
+  expect reply.bytes().utf8_lossy() == "{error(reason)}\n"
+  expect reply.is_closed()
+}
+
+test "batches are numbered from 1, whoever publishes them" {
+  with_broker(() => {
+    expect publish(["a.js", "b.js"]) == [published(1)]
+    expect publish([], watcher: "other") == [published(2)]
+  })
+}
+
+test "watchers that publish at once each get a different number" {
+  with_broker(() => {
+    replies = simulate(only: [], () => tasks.map_index(3, i => publish(["a.js"], "watcher-{i}")))
+    expect replies.sorted() == [[published(1)], [published(2)], [published(3)]]
+  })
+}
+
+test "a bad request closes its connection, and publishes nothing" {
+  with_broker(() => {
+    expect_refused("a", "hello", "must be JSON, but has a syntax error at byte 0")
+    expect_refused("b", `{"type":"publish"}`, `"changed": is needed`)
+    expect_refused(
+      "c",
+      `{"type":"publish","changed":[],"chnaged":["a.js"]}`,
+      `"chnaged": line 1: chnaged isn't allowed here. Did you mean changed?`,
+    )
+    expect publish(["a.js"]) == [published(1)]
+  })
+}
+
+test "a client may be silent for hours, but not in the middle of a line" {
+  with_broker(() => {
+    expect receive("watcher").is_empty()
+    expect exchange("stalled", `{"type":`).is_empty()
+    wait(8h)
+    expect receive("stalled") == [error("the rest of the line didn't arrive")]
+    expect publish(["a.js"]) == [published(1)]
+  })
+}
+
+test "a shutdown tells an idle client, and doesn't wait for it" {
+  with_broker(() => {
+    _ = publish(["a.js"])
+    since = checkpoint()
+    send_sigterm()
+    expect since.exit_codes() == [0]
+    expect checkpoint().at - since.at < 1000
+    expect receive("watcher") == [error("the broker is shutting down")]
+  })
+}
