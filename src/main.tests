@@ -2,6 +2,8 @@
 import json
 import tasks
 import server/scenarios { checkpoint, send_sigterm, wait, write_bytes }
+import ./protocol { Request, Subscribe }
+import ./sketch { modules_of }
 
 with scenarios
 
@@ -19,6 +21,14 @@ fn receive(connection: Str) -> List<Text> { exchange(connection, "") }
 fn publish(changed: List<Text>, watcher: Str = "watcher") -> List<Text> {
   send(watcher, `{"type":"publish","changed":` + json.encode(changed) + "}")
 }
+
+fn subscription(sketch: Str) -> Text {
+  json.encode(Request.subscribe(Subscribe { entry: "main", modules: modules_of(sketch) }))
+}
+
+fn subscribe(preview: Str, sketch: Str) -> List<Text> { send(preview, subscription(sketch)) }
+
+fn subscribed(batch: Int) -> Text { `{"type":"subscribed","batch":` + "{batch}}" }
 
 fn published(batch: Int) -> Text { `{"type":"published","batch":` + "{batch}}" }
 
@@ -55,6 +65,22 @@ test "a bad request closes its connection, and publishes nothing" {
       `"chnaged": line 1: chnaged isn't allowed here. Did you mean changed?`,
     )
     expect publish(["a.js"]) == [published(1)]
+  })
+}
+
+test "a preview that subscribes is told the number of the latest batch" {
+  with_broker(() => {
+    line = `{"type":"subscribe","entry":"main.js","modules":[{"name":"main.js"}]}`
+    expect send("early", line) == [subscribed(0)]
+    _ = publish(["other.js"])
+    expect subscribe("late", "main > app; app*") == [subscribed(1)]
+  })
+}
+
+test "a subscription that contradicts itself is refused" {
+  with_broker(() => {
+    expect_refused("a", subscription("main > app; app; app*"), "the module app is listed twice")
+    expect_refused("b", subscription("app"), "the entry point main isn't among the modules")
   })
 }
 

@@ -1,16 +1,18 @@
 // The messages on the wire. Each is one line of JSON, whose member "type" says which it is.
 import json { Json }
+import ./imports { InvalidGraph, Module }
 
 pub const max_line_size = 8 << 20
 
 // What a client sends.
-pub type Request = publish(Publish)
+pub type Request = subscribe(Subscribe) | publish(Publish)
 pub Request is Json { tag = :member("type") }
 
+pub data Subscribe { entry: Text, modules: List<Module> }
 pub data Publish { changed: List<Text> }
 
 // What the broker sends. An error is the last message on its connection.
-pub type Message = published(Receipt) | error(Problem)
+pub type Message = subscribed(Receipt) | published(Receipt) | error(Problem)
 pub Message is Json { tag = :member("type") }
 
 pub data Receipt { batch: Int }
@@ -19,6 +21,15 @@ pub data Problem { reason: Text }
 // An unknown member is refused, since a misspelled one would otherwise change nothing, silently.
 pub fn parse(line: [u8]) -> Request fails Problem {
   json.decode_strict<Request>(line) catch e { fail Problem { reason: e.public_message() } }
+}
+
+pub fn explain(invalid: InvalidGraph) -> Problem {
+  Problem {
+    reason: match invalid {
+      :listed_twice(name) => "the module {name} is listed twice"
+      :entry_not_loaded(name) => "the entry point {name} isn't among the modules"
+    },
+  }
 }
 
 pub fn Message.line(self) -> Text { "{json.encode(self)}\n" }

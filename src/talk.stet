@@ -3,7 +3,8 @@ import net
 import shared_state
 import server/listener
 import ./history { Batches }
-import ./protocol { Message, Problem, Receipt, Request, max_line_size }
+import ./imports { ImportGraph }
+import ./protocol { Message, Problem, Receipt, Request, Subscribe, max_line_size }
 
 pub const options: listener.Options = listener.Options {
   idle_timeout: forever,  // Hours may pass between two saves.
@@ -28,8 +29,17 @@ fn converse(edit connection: listener.Connection) {
 
 fn answer(take request: Request) -> Message {
   match take request {
+    :subscribe(subscription) => :subscribed(Receipt { batch: subscribe(subscription) })
     :publish(batch) => :published(Receipt { batch: publish(batch.changed) })
   }
+}
+
+fn latest_batch() -> Int { shared_state.read(Batches, history => history.latest) }
+
+fn subscribe(take subscription: Subscribe) -> Int {
+  Subscribe { entry, modules } = take subscription
+  _ = ImportGraph(entry, modules) catch invalid { fail protocol.explain(invalid) }
+  latest_batch()
 }
 
 fn publish(take changed: List<Text>) -> Int {

@@ -1,0 +1,17 @@
+// A short way for tests to write an import graph.
+import ./imports { ImportGraph, Module }
+
+// In "main > app util; app* > util; util", main imports app and util, and app accepts.
+pub fn modules_of(sketch: Str) -> List<Module> {
+  sketch.split(';').map(part => {
+    (head, imported) = part.cut('>')
+    Module {
+      name: head.trim().trim_suffix("*"),
+      imports: (imported else "").words().map(word => copy word),
+      accepts: head.contains("*"),
+    }
+  })
+}
+
+// The entry point is called main.
+pub fn graph_of(sketch: Str) -> ImportGraph { ImportGraph("main", modules_of(sketch)) }
