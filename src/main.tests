@@ -1,7 +1,7 @@
 // These tests run the real main on a simulated network and clock.
 import json
 import tasks
-import server/scenarios { checkpoint, send_sigterm, wait, write_bytes }
+import server/scenarios { checkpoint, close, send_sigterm, wait, write_bytes }
 import ./protocol { Request, Subscribe }
 import ./sketch { modules_of }
 
@@ -31,6 +31,14 @@ fn subscribe(preview: Str, sketch: Str) -> List<Text> { send(preview, subscripti
 fn subscribed(batch: Int) -> Text { `{"type":"subscribed","batch":` + "{batch}}" }
 
 fn published(batch: Int) -> Text { `{"type":"published","batch":` + "{batch}}" }
+
+fn patch(batch: Int, rerun: List<Text>) -> Text {
+  `{"type":"patch","batch":` + "{batch}" + `,"rerun":` + json.encode(rerun) + "}"
+}
+
+fn reload(batch: Int, path: List<Text>) -> Text {
+  `{"type":"reload","batch":` + "{batch}" + `,"path":` + json.encode(path) + "}"
+}
 
 fn error(reason: Str) -> Text { `{"type":"error","reason":` + json.quote(reason) + "}" }
 
@@ -84,23 +92,108 @@ test "a subscription that contradicts itself is refused" {
   })
 }
 
+test "one save patches one preview, reloads another and leaves a third alone" {
+  with_broker(() => {
+    _ = subscribe("shop", "main > cart; cart* > price; price")
+    _ = subscribe("admin", "main > price; price")
+    _ = subscribe("blog", "main > post price; post*")
+    expect publish(["price"]) == [published(1)]
+    expect receive("shop") == [patch(1, ["price", "cart"])]
+    expect receive("admin") == [reload(1, ["price", "main"])]
+    expect receive("blog").is_empty()
+    expect receive("watcher").is_empty()
+  })
+}
+
+test "a preview hears of each batch since it subscribed, in order, and of none before" {
+  with_broker(() => {
+    _ = publish(["app"])
+    expect subscribe("preview", "main > app; app*") == [subscribed(1)]
+    for file in ["app", "other", "main", "app"] { _ = publish([file]) }
+    expect receive("preview") == [patch(2, ["app"]), reload(4, ["main"]), patch(5, ["app"])]
+  })
+}
+
+test "subscribing again replaces the graph" {
+  with_broker(() => {
+    _ = subscribe("preview", "main > before; before*")
+    expect subscribe("preview", "main > after; after*") == [subscribed(0)]
+    _ = publish(["before", "after"])
+    expect receive("preview") == [patch(1, ["after"])]
+  })
+}
+
+test "a preview that's partway through a line still hears of a save" {
+  with_broker(() => {
+    _ = subscribe("preview", "main")
+    line = subscription("main*")
+    expect exchange("preview", line[..10]).is_empty()
+    _ = publish(["main"])
+    expect send("preview", line[10..]) == [reload(1, ["main"]), subscribed(1)]
+  })
+}
+
+test "a preview may publish too" {
+  with_broker(() => {
+    _ = subscribe("preview", "main*")
+    expect publish(["main"], watcher: "preview") == [published(1), patch(1, ["main"])]
+  })
+}
+
+test "a preview that subscribes during a save hears of just the batches after its receipt" {
+  with_broker(() => {
+    _ = subscribe("again", "main*")
+    replies = simulate(only: [], () => tasks.map_index(4, i => match i {
+      0 => subscribe("new", "main*")
+      1 => subscribe("again", "main*")
+      else => publish(["main"], "watcher-{i}")
+    }))
+
+    patches: List<Text> = [patch(1, ["main"]), patch(2, ["main"])]
+    expect [0, 1, 2].any(heard => replies[0] == [subscribed(heard)] + patches[heard..])
+    expect [0, 1, 2].any(heard => {
+      replies[1] == patches[..heard] + [subscribed(heard)] + patches[heard..]
+    })
+  })
+}
+
+test "a preview that stops reading, or leaves, holds up nobody else" {
+  with_broker(() => {
+    long_name = "x".repeat(40_000)
+    _ = subscribe("stuck", "main > {long_name}; {long_name}* > util; util")
+    _ = subscribe("gone", "main* > util; util")
+    _ = subscribe("lively", "main* > util; util")
+    close("gone")
+    for batch in 1..=5 {
+      expect publish(["util"]) == [published(batch)]
+      expect receive("lively") == [patch(batch, ["util", "main"])]
+    }
+
+    expect receive("stuck") == List.filled_by(5, i => patch(i + 1, ["util", long_name]))
+  })
+}
+
 test "a client may be silent for hours, but not in the middle of a line" {
   with_broker(() => {
     expect receive("watcher").is_empty()
+    _ = subscribe("preview", "main")
     expect exchange("stalled", `{"type":`).is_empty()
     wait(8h)
     expect receive("stalled") == [error("the rest of the line didn't arrive")]
-    expect publish(["a.js"]) == [published(1)]
+    expect publish(["main"]) == [published(1)]
+    expect receive("preview") == [reload(1, ["main"])]
   })
 }
 
 test "a shutdown tells an idle client, and doesn't wait for it" {
   with_broker(() => {
+    _ = subscribe("preview", "main")
     _ = publish(["a.js"])
     since = checkpoint()
     send_sigterm()
     expect since.exit_codes() == [0]
     expect checkpoint().at - since.at < 1000
     expect receive("watcher") == [error("the broker is shutting down")]
+    expect receive("preview") == [error("the broker is shutting down")]
   })
 }

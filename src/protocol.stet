@@ -12,10 +12,18 @@ pub data Subscribe { entry: Text, modules: List<Module> }
 pub data Publish { changed: List<Text> }
 
 // What the broker sends. An error is the last message on its connection.
-pub type Message = subscribed(Receipt) | published(Receipt) | error(Problem)
+pub type Message =
+  | subscribed(Receipt)
+  | published(Receipt)
+  | patch(Patch)
+  | reload(Reload)
+  | error(Problem)
+
 pub Message is Json { tag = :member("type") }
 
 pub data Receipt { batch: Int }
+pub data Patch { batch: Int, rerun: List<Text> }
+pub data Reload { batch: Int, path: List<Text> }
 pub data Problem { reason: Text }
 
 // An unknown member is refused, since a misspelled one would otherwise change nothing, silently.

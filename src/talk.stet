@@ -1,10 +1,15 @@
-// Handles one connection: it reads each request, and sends the reply.
+// Handles one connection: it answers each request, and tells a preview of the batches that concern
+// it. Each preview works through the history in its own task, so a slow one holds up nobody else.
 import net
 import shared_state
+import tasks
 import server/listener
 import ./history { Batches }
 import ./imports { ImportGraph }
-import ./protocol { Message, Problem, Receipt, Request, Subscribe, max_line_size }
+import ./plan
+import ./protocol { Message, Patch, Problem, Receipt, Reload, Subscribe, max_line_size }
+
+const batch_published = tasks.Notify.new()
 
 pub const options: listener.Options = listener.Options {
   idle_timeout: forever,  // Hours may pass between two saves.
@@ -13,6 +18,9 @@ pub const options: listener.Options = listener.Options {
   files_per_connection: 0,
 }
 
+// A preview has been told all that it needs to know of the batches up to `heard`.
+data Preview { page: ImportGraph, heard: Int }
+
 pub fn handle_connection(edit connection: listener.Connection) {
   converse(edit connection) catch Problem(problem) {
     connection.send(Message.error(problem).line())
@@ -20,31 +28,69 @@ pub fn handle_connection(edit connection: listener.Connection) {
 }
 
 fn converse(edit connection: listener.Connection) {
+  var subscribed: Preview? = none
   loop {
-    connection.mark_idle()  // A shutdown doesn't wait for a connection that is between requests.
-    line = connection.read_line(max_line_size)
-    connection.send(answer(protocol.parse(line)).line())
-  }
-}
+    if edit subscribed is some(preview) { catch_up(edit connection, edit preview) }
 
-fn answer(take request: Request) -> Message {
-  match take request {
-    :subscribe(subscription) => :subscribed(Receipt { batch: subscribe(subscription) })
-    :publish(batch) => :published(Receipt { batch: publish(batch.changed) })
+    connection.mark_idle()  // A shutdown doesn't wait for a connection that is between requests.
+    heard = subscribed?.heard
+    line = connection.read_line_or(
+      max_line_size,
+      batch_published,
+      () => heard is some(number) and number < latest_batch(),
+    ) else continue
+
+    reply: Message = match take protocol.parse(line) {
+      :publish(batch) => :published(Receipt { batch: publish(batch.changed) })
+      :subscribe(subscription) => {
+        preview = subscribe(subscription, heard)
+        receipt = Receipt { batch: preview.heard }
+        subscribed = preview
+        :subscribed(receipt)
+      }
+    }
+
+    connection.send(reply.line())
   }
 }
 
 fn latest_batch() -> Int { shared_state.read(Batches, history => history.latest) }
 
-fn subscribe(take subscription: Subscribe) -> Int {
-  Subscribe { entry, modules } = take subscription
-  _ = ImportGraph(entry, modules) catch invalid { fail protocol.explain(invalid) }
-  latest_batch()
-}
-
 fn publish(take changed: List<Text>) -> Int {
   batch = Frozen.of(changed)
-  shared_state.change(Batches, (history, _) => history.publish(batch))
+  shared_state.change(Batches, (history, tx) => {
+    tx.wake_all(batch_published)
+    history.publish(batch)
+  })
+}
+
+// A preview that subscribes again keeps its place in the history, so that it misses no batch.
+fn subscribe(take subscription: Subscribe, heard: Int?) -> Preview {
+  Subscribe { entry, modules } = take subscription
+  page = ImportGraph(entry, modules) catch invalid { fail protocol.explain(invalid) }
+  Preview { page, heard: heard else latest_batch() }
+}
+
+fn catch_up(edit connection: listener.Connection, edit preview: Preview) {
+  for number in preview.heard + 1..=latest_batch() {
+    batch = shared_state.read(Batches, history => history.batch(number))
+      else fail Problem { reason: "batch {number} is too old to be remembered" }
+    if notice(preview.page, number, batch.value) is some(message) {
+      connection.send(message.line())
+      connection.mark_idle()
+    }
+
+    preview.heard = number
+    if not tasks.yield_now() { fail listener.EndReason.draining }
+  }
+}
+
+fn notice(page: ImportGraph, batch: Int, changed: [Text]) -> Message? {
+  match take plan.decide(page, changed) {
+    :unaffected => none
+    :patch(rerun) => Message.patch(Patch { batch, rerun })
+    :reload(path) => Message.reload(Reload { batch, path })
+  }
 }
 
 // The listener calls this whenever a connection ends, unless handle_connection returned normally.
