@@ -1,15 +1,16 @@
 // Decides what a batch of changed files means for one preview.
 import ./imports { ImportGraph }
+import ./order { rerun_order }
 
-// A patch lists the modules to rerun. A reload has the path that forced it, which leads from a
-// changed file up through its importers.
+// A patch lists the modules to rerun, in order. A reload has the path that forced it, which
+// leads from a changed file up through its importers.
 pub type Plan = unaffected | patch(List<Text>) | reload(List<Text>)
 
 pub fn decide(page: ImportGraph, changed: [Text]) -> Plan {
   steps = climb(page, changed)
   if steps.is_empty() { return :unaffected }
   if dead_end(page, steps) is some(at) { return :reload(path_to(steps, at)) }
-  :patch(steps.map(step => step.name))
+  :patch(rerun_order(page, steps.map(step => step.name)))
 }
 
 // A module that the climb reached, and the position of the step that led to it. A changed module
