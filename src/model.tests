@@ -1,0 +1,100 @@
+// Checks plans against a slow model, which tries every import path and calls nothing of the code's.
+import random
+import ./imports { ImportGraph, Module }
+import ./plan
+
+const entry = "m0"
+
+data World { modules: List<Module>, changed: List<Text> }
+
+fn World.module(self, name: Str) -> read Module? { @modules.first_where(each => each.name == name) }
+
+fn World.accepts(self, name: Str) -> Bool { @module(name)?.accepts == true }
+
+// Returns every way to go on up from a path, without repeating a module. If `stops` is set, no path
+// goes past an accepting module.
+fn World.paths_up(self, path: List<Text>, stops: Bool) -> List<List<Text>> {
+  top = path[path.size - 1]
+  var paths: List<List<Text>> = [path]
+  if stops and @accepts(top) { return paths }
+  for module in @modules {
+    if module.imports.has(top) and not path.has(module.name) {
+      paths.append(@paths_up(path + [module.name], stops))
+    }
+  }
+
+  paths
+}
+
+fn World.above(self, name: Str, stops: Bool) -> List<Text> {
+  @paths_up([name], stops).map(path => path[path.size - 1])
+}
+
+fn World.is_dead_end(self, name: Str) -> Bool {
+  if @accepts(name) { return false }
+  name == entry or not @above(name, stops: false).any(other => @accepts(other))
+}
+
+fn World.check_order(self, rerun: [Text]) {
+  patched = World { modules: @modules.filter(module => rerun.has(module.name)), changed: [] }
+  for at, name in rerun {
+    for later in rerun[at + 1..] {
+      if not (@module(name) else panic("it's loaded")).imports.has(later) { continue }
+
+      // A module reruns before its import only to break a circle, at an accepting module if that
+      // circle has one.
+      expect patched.above(name, stops: false).has(later)
+      expect @accepts(later) or patched.above(name, stops: true).has(later)
+    }
+  }
+}
+
+fn World.check(self) {
+  loaded = @changed.filter(name => @module(name) is not none)
+  paths = loaded.flat_map(name => @paths_up([name], stops: true))
+  forcing = paths.filter(path => @is_dead_end(path[path.size - 1]))
+  match plan.decide(ImportGraph(entry, @modules), @changed) {
+    :unaffected => expect loaded.is_empty()
+    :reload(path) => expect forcing.has(path)
+    :patch(rerun) => {
+      expect not loaded.is_empty() and forcing.is_empty()
+      expect rerun.sorted() == Set.of(paths.flat_map(path => path)).keys().sorted()
+      @check_order(rerun)
+    }
+  }
+}
+
+fn names_in(bits: Int) -> List<Text> {
+  [0, 1, 2].filter(index => ((bits >> index) & 1) == 1).map(index => "m{index}")
+}
+
+test "every page of three modules gets the right plan for every batch" {
+  for edges in 0..512 {
+    for acceptors in 0..8 {
+      modules = List.filled_by(3, index => Module {
+        name: "m{index}",
+        imports: names_in(edges >> (3 * index)),
+        accepts: names_in(acceptors).has("m{index}"),
+      })
+
+      for changed in 0..8 { World { modules, changed: names_in(changed) }.check() }
+    }
+  }
+}
+
+// These pages also repeat imports, list modules in any order, and import one that isn't loaded.
+test "larger pages get the right plan" (seed: u64) {
+  var rng = random.new(seed)
+  for size in 4..=9 {
+    var modules = List.filled_by(size, index => Module {
+      name: "m{index}",
+      imports: List.filled_by(rng.below(5), _ => "m{rng.below(size + 1)}"),
+      accepts: rng.below(3) == 0,
+    })
+
+    rng.shuffle(edit modules)
+    for count in 1..=3 {
+      World { modules, changed: List.filled_by(count, _ => "m{rng.below(size + 1)}") }.check()
+    }
+  }
+}
