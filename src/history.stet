@@ -44,3 +44,15 @@ pub fn History.publish(edit self, take batch: Batch) -> Int {
 
 // Returns none if the batch has been forgotten, or hasn't been published yet.
 pub fn History.batch(self, number: Int) -> Batch? { @batches.get(number) }
+
+// A preview first subscribed after the batch `joined`, and has been told all that concerns it up to
+// the batch `heard`.
+pub data Place { joined: Int, heard: Int }
+
+// A preview that subscribes again keeps its place, or goes back to `since`. Returns none if `since`
+// can't have come from this connection, as it may then be a number from before a restart.
+pub fn place_after_subscribing(place: Place?, since: Int?, latest: Int) -> Place? {
+  wanted = since else return place else Place { joined: latest, heard: latest }
+  current = try place
+  if current.joined <= wanted <= current.heard { Place { ..current, heard: wanted } } else { none }
+}

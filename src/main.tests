@@ -22,8 +22,8 @@ fn publish(changed: List<Text>, watcher: Str = "watcher") -> List<Text> {
   send(watcher, `{"type":"publish","changed":` + json.encode(changed) + "}")
 }
 
-fn subscription(sketch: Str) -> Text {
-  json.encode(Request.subscribe(Subscribe { entry: "main", modules: modules_of(sketch) }))
+fn subscription(sketch: Str, since: Int? = none) -> Text {
+  json.encode(Request.subscribe(Subscribe { entry: "main", modules: modules_of(sketch), since }))
 }
 
 fn subscribe(preview: Str, sketch: Str) -> List<Text> { send(preview, subscription(sketch)) }
@@ -120,6 +120,42 @@ test "subscribing again replaces the graph" {
     expect subscribe("preview", "main > after; after*") == [subscribed(0)]
     _ = publish(["before", "after"])
     expect receive("preview") == [patch(1, ["after"])]
+  })
+}
+
+test "with since, a preview hears of a save that it missed while it loaded a new import" {
+  with_broker(() => {
+    _ = subscribe("preview", "main > app; app*")
+    _ = publish(["app", "chart"])
+    expect receive("preview") == [patch(1, ["app"])]
+
+    _ = publish(["chart"])
+    expect receive("preview").is_empty()
+    line = subscription("main > app; app* > chart; chart", since: 1)
+    expect send("preview", line) == [subscribed(1), patch(2, ["chart", "app"])]
+  })
+}
+
+test "since is refused if it can't have come from this connection" {
+  with_broker(() => {
+    reason = "since has to be a batch that this connection has been told of"
+    _ = publish(["other"])
+    expect_refused("new", subscription("main", since: 1), reason)
+
+    _ = subscribe("preview", "main")
+    expect_refused("preview", subscription("main", since: each(-1, 0, 2, Int.max_value())), reason)
+  })
+}
+
+test "a preview is told if a batch that it needs has been forgotten" {
+  with_broker(() => {
+    _ = subscribe("preview", "main")
+    _ = publish(["app"])
+    expect publish(List.filled(1 << 20, "")) == [published(2)]  // This fills the history.
+
+    reply = write_bytes("preview", "{subscription("main > app; app*", since: 0)}\n", 1s)
+    expect reply.bytes() == "{subscribed(0)}\n{error("batch 1 is too old to be remembered")}\n"
+    expect reply.is_closed()
   })
 }
 

@@ -8,7 +8,10 @@ pub const max_line_size = 8 << 20
 pub type Request = subscribe(Subscribe) | publish(Publish)
 pub Request is Json { tag = :member("type") }
 
-pub data Subscribe { entry: Text, modules: List<Module> }
+// With `since`, the batches after that one are looked at again, for the sake of modules that were
+// saved between being loaded and being listed here.
+pub data Subscribe { entry: Text, modules: List<Module>, since: Int? = none }
+
 pub data Publish { changed: List<Text> }
 
 // What the broker sends. An error is the last message on its connection.

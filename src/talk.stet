@@ -4,7 +4,7 @@ import net
 import shared_state
 import tasks
 import server/listener
-import ./history { Batches }
+import ./history { Batches, Place, place_after_subscribing }
 import ./imports { ImportGraph }
 import ./plan
 import ./protocol { Message, Patch, Problem, Receipt, Reload, Subscribe, max_line_size }
@@ -18,8 +18,7 @@ pub const options: listener.Options = listener.Options {
   files_per_connection: 0,
 }
 
-// A preview has been told all that it needs to know of the batches up to `heard`.
-data Preview { page: ImportGraph, heard: Int }
+data Preview { page: ImportGraph, place: Place }
 
 pub fn handle_connection(edit connection: listener.Connection) {
   converse(edit connection) catch Problem(problem) {
@@ -33,18 +32,18 @@ fn converse(edit connection: listener.Connection) {
     if edit subscribed is some(preview) { catch_up(edit connection, edit preview) }
 
     connection.mark_idle()  // A shutdown doesn't wait for a connection that is between requests.
-    heard = subscribed?.heard
+    place = subscribed?.place
     line = connection.read_line_or(
       max_line_size,
       batch_published,
-      () => heard is some(number) and number < latest_batch(),
+      () => place is some(current) and current.heard < latest_batch(),
     ) else continue
 
     reply: Message = match take protocol.parse(line) {
       :publish(batch) => :published(Receipt { batch: publish(batch.changed) })
       :subscribe(subscription) => {
-        preview = subscribe(subscription, heard)
-        receipt = Receipt { batch: preview.heard }
+        preview = subscribe(subscription, place)
+        receipt = Receipt { batch: preview.place.heard }
         subscribed = preview
         :subscribed(receipt)
       }
@@ -64,15 +63,16 @@ fn publish(take changed: List<Text>) -> Int {
   })
 }
 
-// A preview that subscribes again keeps its place in the history, so that it misses no batch.
-fn subscribe(take subscription: Subscribe, heard: Int?) -> Preview {
-  Subscribe { entry, modules } = take subscription
+fn subscribe(take subscription: Subscribe, place: Place?) -> Preview {
+  Subscribe { entry, modules, since } = take subscription
   page = ImportGraph(entry, modules) catch invalid { fail protocol.explain(invalid) }
-  Preview { page, heard: heard else latest_batch() }
+  next = place_after_subscribing(place, since, latest_batch())
+    else fail Problem { reason: "since has to be a batch that this connection has been told of" }
+  Preview { page, place: next }
 }
 
 fn catch_up(edit connection: listener.Connection, edit preview: Preview) {
-  for number in preview.heard + 1..=latest_batch() {
+  for number in preview.place.heard + 1..=latest_batch() {
     batch = shared_state.read(Batches, history => history.batch(number))
       else fail Problem { reason: "batch {number} is too old to be remembered" }
     if notice(preview.page, number, batch.value) is some(message) {
@@ -80,7 +80,7 @@ fn catch_up(edit connection: listener.Connection, edit preview: Preview) {
       connection.mark_idle()
     }
 
-    preview.heard = number
+    preview.place.heard = number
     if not tasks.yield_now() { fail listener.EndReason.draining }
   }
 }
