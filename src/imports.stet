@@ -10,89 +10,70 @@ pub data Module {
 
 pub type InvalidGraph = listed_twice(Text) | entry_not_loaded(Text)
 
-// `modules` and `importers` are keyed by name. A module may import one that isn't loaded, as with a
-// lazy import that hasn't happened yet.
+// A module's number is its position in `modules`, and in each of the other lists.
 pub type ImportGraph {
-  pub readonly entry: Text,
-  pub readonly modules: Map<Text, Module>,
-  importers: Map<Text, List<Text>>,
-  under_acceptors: Set<Text>,  // the accepting modules, and all that they lead to
-  load_positions: Map<Text, Int>,
+  pub readonly modules: List<Module>,
+  pub readonly numbers: Map<Text, Int>,
+  pub readonly entry: Int,
+  pub readonly imports: List<List<Int>>,
+  pub readonly importers: List<List<Int>>,
+  pub readonly under_acceptors: Set<Int>,  // the accepting modules, and all that they lead to
+  pub readonly load_positions: List<Int>,  // how many modules ran before each, at page load
 }
 
-pub fn ImportGraph.new(take entry: Text, take loaded: List<Module>) -> ImportGraph {
-  modules = by_name(loaded)
-  if not modules.has(entry) { fail InvalidGraph.entry_not_loaded(entry) }
-  importers = find_importers(modules)
-  under_acceptors = find_under_acceptors(modules)
-  load_positions = positions(load_order(entry, modules))
-  ImportGraph { entry, modules, importers, under_acceptors, load_positions }
+pub fn ImportGraph.new(entry_name: Str, take modules: List<Module>) -> ImportGraph {
+  numbers = number_by_name(modules)
+  entry = numbers.get(entry_name) else fail InvalidGraph.entry_not_loaded(entry_name)
+  imports = modules.map(module => loaded_among(module.imports, numbers))
+  importers = find_importers(imports)
+  under_acceptors = find_under_acceptors(modules, imports)
+  load_positions = find_load_positions(entry, imports)
+  ImportGraph { modules, numbers, entry, imports, importers, under_acceptors, load_positions }
 }
 
-fn by_name(take loaded: List<Module>) -> Map<Text, Module> {
-  var modules = Map<Text, Module>()
-  for module in take loaded {
-    name = copy module.name
-    if modules.has(name) { fail InvalidGraph.listed_twice(name) }
-    modules[name] = module
+fn number_by_name(modules: [Module]) -> Map<Text, Int> {
+  var numbers = Map<Text, Int>()
+  for number, module in modules {
+    if numbers.has(module.name) { fail InvalidGraph.listed_twice(module.name) }
+    numbers[module.name] = number
   }
 
-  modules
+  numbers
 }
 
-fn find_importers(modules: Map<Text, Module>) -> Map<Text, List<Text>> {
-  var importers = Map<Text, List<Text>>()
-  for name, module in modules {
-    for imported in module.imports {
-      if not modules.has(imported) { continue }
+// A name may be of a file that isn't loaded, as with a lazy import that hasn't happened yet.
+pub fn loaded_among(names: [Text], numbers: Map<Text, Int>) -> List<Int> {
+  var loaded = List<Int>()
+  for name in names {
+    if numbers.get(name) is some(number) { loaded.push(number) }
+  }
 
-      // Each importer is listed once, however often its source repeats the import.
-      edit known = importers.get_or_insert(imported, [])
-      if known.last() != name { known.push(name) }
-    }
+  loaded
+}
+
+fn find_importers(imports: [List<Int>]) -> List<List<Int>> {
+  var importers = List.filled(imports.size, List<Int>())
+  for importer, targets in imports {
+    for target in targets { importers[target].push(importer) }
   }
 
   importers
 }
 
-fn find_under_acceptors(modules: Map<Text, Module>) -> Set<Text> {
-  acceptors = modules.keys().filter(name => modules[name].accepts)
-  graph.reachable(acceptors, name => modules.get(name)?.imports else [])
+fn find_under_acceptors(modules: [Module], imports: [List<Int>]) -> Set<Int> {
+  var acceptors = List<Int>()
+  for number, module in modules {
+    if module.accepts { acceptors.push(number) }
+  }
+
+  graph.reachable(acceptors, number => imports[number])
 }
 
 // A browser follows a module's imports from top to bottom, and then runs it. Modules that the entry
 // point doesn't lead to come last.
-fn load_order(entry: Str, modules: Map<Text, Module>) -> List<Text> {
-  names = modules.keys()
-  start = names.find(entry) else panic("the entry point is loaded")
-  starts = [start] + List.filled_by(names.size, node => node)
-  import_edges(modules, names).postorder(starts).map(node => names[node])
+fn find_load_positions(entry: Int, imports: [List<Int>]) -> List<Int> {
+  starts = [entry] + List.filled_by(imports.size, number => number)
+  var positions = List.filled(imports.size, 0)
+  for position, number in Graph.of_lists(imports).postorder(starts) { positions[number] = position }
+  positions
 }
-
-// Returns the imports among the named modules. A node's number is its position in `names`.
-pub fn import_edges(modules: Map<Text, Module>, names: [Text]) -> Graph {
-  nodes = positions(names)
-  Graph.of(names, (edges, name) => {
-    for imported in modules[name].imports {
-      if nodes.get(imported) is some(node) { edges.add(node) }
-    }
-  })
-}
-
-pub fn positions(names: [Text]) -> Map<Text, Int> {
-  var found = Map<Text, Int>()
-  for at, name in names { found[name] = at }
-  found
-}
-
-// Returns how many modules ran before this one, when the page loaded.
-pub fn ImportGraph.load_position(self, name: Str) -> Int { @load_positions[name] }
-
-pub fn ImportGraph.accepts(self, name: Str) -> Bool {
-  @modules.get(name) is some(module) and module.accepts
-}
-
-// Returns whether a module accepts, or has an accepting one anywhere above it.
-pub fn ImportGraph.has_acceptor(self, name: Str) -> Bool { @under_acceptors.has(name) }
-
-pub fn ImportGraph.importers_of(self, name: Str) -> [Text] { @importers.get(name) else [] }

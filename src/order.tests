@@ -1,7 +1,9 @@
 import ./sketch { graph_of }
 
 fn order_of(sketch: Str, stale: Str) -> Text {
-  rerun_order(graph_of(sketch), stale.words().map(word => copy word)).join(" ")
+  page = graph_of(sketch)
+  rerun = rerun_order(page, stale.words().map(name => page.numbers[name]))
+  rerun.map(module => page.modules[module].name).join(" ")
 }
 
 test "a module waits for its longest chain of imports" {

@@ -16,6 +16,7 @@ pub const options: listener.Options = listener.Options {
   read_timeout: 60s,
   shutdown_timeout: 4s,
   files_per_connection: 0,
+  memory_per_connection: 8 << 20,  // about the graph of a page with 5,000 modules
 }
 
 data Preview { page: ImportGraph, place: Place }
