@@ -1,0 +1,153 @@
+// Runs the built broker, for what a simulation can't show: real sockets, and the largest messages.
+// It's given the program's path in PROGRAM, and a free port in PORT.
+import exec
+import json { Json }
+import net
+import settings
+import unix
+
+const max_line_size = 8 << 20
+
+data Module { name: Text, imports: List<Text> = [], accepts: Bool = false }
+Module is Json { omits_defaults = true }
+
+type Client { socket: net.Conn, unread: List<u8> = [] }
+
+fn Client.new(port: net.Port) -> Client { Client { socket: net.connect("127.0.0.1", port) } }
+
+fn Client.send(self, line: Str) { @socket.add("{line}\n".bytes) }
+
+fn Client.receive(edit self) -> Text {
+  var end = @unread.find_or_end('\n')
+  while end == @unread.size {
+    @unread.extend(@socket.next() else panic("the broker hung up"))
+    end += @unread[end..].find_or_end('\n')
+  }
+
+  line = @unread[..end].utf8_lossy()
+  @unread.remove_range(0, end + 1)
+  line
+}
+
+fn Client.expect_line(edit self, expected: Str) {
+  line = @receive()
+  if line != expected {
+    panic("expected {expected.first_bytes(99)}, got {line.first_bytes(99)}")
+  }
+}
+
+fn Client.subscribe(edit self, modules: List<Module>) {
+  @send(
+    json.object()
+      .put("type", "subscribe")
+      .put("entry", modules[0].name)
+      .put("modules", modules)
+      .finish()
+  )
+  reply = @receive()
+  if not reply.starts_with(`{"type":"subscribed"`) { panic("a subscription got {reply}") }
+}
+
+// Returns the batch's number.
+fn Client.publish(edit self, changed: List<Text>) -> Int {
+  @send(json.object().put("type", "publish").put("changed", changed).finish())
+  json.parse(@receive()).at("batch").int()
+}
+
+fn patch(batch: Int, rerun: List<Text>) -> Text {
+  json.object().put("type", "patch").put("batch", batch).put("rerun", rerun).finish()
+}
+
+fn reload(batch: Int, path: List<Text>) -> Text {
+  json.object().put("type", "reload").put("batch", batch).put("path", path).finish()
+}
+
+fn numbers(count: Size) -> List<Text> { List.filled_by(count, i => "{i}") }
+
+// Each module imports the next, and the last imports the entry point.
+fn ring(size: Size, entry_accepts: Bool) -> List<Module> {
+  List.filled_by(size, i => Module {
+    name: "{i}",
+    imports: ["{(i + 1) % size}"],
+    accepts: i == 0 and entry_accepts,
+  })
+}
+
+fn check_many_previews(port: net.Port) {
+  var watcher = Client(port), previews = List<Client>()
+  for i in 0..48 {
+    var preview = Client(port)
+    preview.subscribe(ring(1000, entry_accepts: i % 2 == 0))
+    previews.push(preview)
+  }
+
+  modules = numbers(1000).reversed()
+  for _ in 0..20 {
+    _ = watcher.publish(["not loaded"])
+    batch = watcher.publish(["999"])
+    for i, edit preview in previews {
+      preview.expect_line(if i % 2 == 0 { patch(batch, modules) } else { reload(batch, modules) })
+    }
+  }
+}
+
+fn check_deepest_graph(port: net.Port) {
+  size = 220_000  // This nearly fills a line.
+  var watcher = Client(port), preview = Client(port)
+  modules = numbers(size).reversed()
+  preview.subscribe(ring(size, entry_accepts: true))
+  preview.expect_line(patch(watcher.publish([modules[0]]), modules))
+  preview.subscribe(ring(size, entry_accepts: false))
+  preview.expect_line(reload(watcher.publish([modules[0]]), modules))
+}
+
+// The most imports and the most changed files that fit in a line.
+fn check_longest_lists(port: net.Port) {
+  var watcher = Client(port), preview = Client(port)
+  names: List<Text> = List.filled(max_line_size / 3 - 100, "")
+  for _ in 0..3 {
+    preview.subscribe([Module { name: "main", imports: names, accepts: true }, Module { name: "" }])
+    preview.expect_line(patch(watcher.publish(names), ["", "main"]))
+  }
+}
+
+// A graph mustn't take memory for a name's size times the number of its imports.
+fn check_long_name(port: net.Port) {
+  var watcher = Client(port), preview = Client(port)
+  name = "x".repeat(1 << 20)
+  imports = numbers(100_000)
+  preview.subscribe(
+    [Module { name, imports, accepts: true }] + imports.map(each => Module { name: each })
+  )
+  preview.expect_line(patch(watcher.publish(imports), imports + [name]))
+}
+
+fn check_line_limit(port: net.Port) {
+  var watcher = Client(port)
+  longest = `{"type":"publish","changed":[]}`.pad_end(max_line_size)
+  watcher.send(longest)
+  if not watcher.receive().starts_with(`{"type":"published"`) { panic("a full line was refused") }
+  watcher.send("{longest} ")
+  watcher.expect_line(`{"type":"error","reason":"a line can have at most 8388608 bytes"}`)
+}
+
+fn main() {
+  program = Env.get("PROGRAM") else panic("PROGRAM isn't set")
+  port = settings.port("PORT") else panic("PORT isn't set")
+  command = exec.any_program(program, ["--port", "{port}"])
+  :started(broker) = exec.start(command, exec.Start { output: :pipe, error: :inherit })
+    else panic("the broker didn't start")
+  if Exec.stream(broker, :output)?.next() is none { panic("the broker didn't start") }
+
+  check_many_previews(port)
+  check_deepest_graph(port)
+  check_longest_lists(port)
+  check_long_name(port)
+  check_line_limit(port)
+
+  // On Windows, :term is a kill.
+  stopped = exec.stop(broker, :term, 10s)
+  if stopped is not :exited(0) and Process.system() is not :windows {
+    panic("the broker didn't stop cleanly")
+  }
+}
