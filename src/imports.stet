@@ -20,20 +20,80 @@ pub type ImportGraph {
   pub readonly under_acceptors: Set<Int>,  // the accepting modules, and all that they lead to
   pub readonly load_positions: List<Int>,  // how many modules ran before each, at page load
 }
+  claim is_numbering(@numbers, @modules) and 0 <= @entry < @modules.size
+  claim are_importers(@importers, @modules)
+  claim covers_acceptors(@under_acceptors, @modules)
+
+// Each module's name leads to its position, and no other name leads anywhere.
+pub spec fn is_numbering(numbers: Map<Text, Int>, modules: [Module]) -> Bool {
+  (every number, module in modules { numbers.get(module.name) == number })
+    and every name, number in numbers {
+      0 <= number < modules.size and modules[number].name == name
+    }
+}
+
+pub spec fn does_import(modules: [Module], importer: Int, imported: Int) -> Bool {
+  0 <= importer < modules.size
+    and 0 <= imported < modules.size
+    and modules[importer].imports.has(modules[imported].name)
+}
+
+pub spec fn are_importers(importers: [List<Int>], modules: [Module]) -> Bool {
+  importers.size == modules.size and every imported, list in importers {
+    every importer: Int {
+      list.has(importer) == does_import(modules, importer, imported)
+    }
+  }
+}
+
+// The set has every accepting module, and every import of a module that it has.
+pub spec fn covers_acceptors(set: Set<Int>, modules: [Module]) -> Bool {
+  (every number, module in modules {
+    if module.accepts { set.has(number) }
+  })
+    and every importer in set {
+      every imported in 0..modules.size {
+        if does_import(modules, importer, imported) { set.has(imported) }
+      }
+    }
+}
 
 pub fn ImportGraph.new(entry_name: Str, take modules: List<Module>) -> ImportGraph {
+  claim succeeds
+    == (has_distinct_names(old modules) and any module in old modules { module.name == entry_name })
+  claim if succeeds {
+    result.modules == old modules and result.modules[result.entry].name == entry_name
+  }
+
   numbers = number_by_name(modules)
   entry = numbers.get(entry_name) else fail InvalidGraph.entry_not_loaded(entry_name)
   imports = modules.map(module => loaded_among(module.imports, numbers))
+  prove every importer, list in imports {
+    every imported: Int {
+      list.has(imported) == does_import(modules, importer, imported)
+    }
+  }
+
   importers = find_importers(imports)
   under_acceptors = find_under_acceptors(modules, imports)
   load_positions = find_load_positions(entry, imports)
   ImportGraph { modules, numbers, entry, imports, importers, under_acceptors, load_positions }
 }
 
+pub spec fn has_distinct_names(modules: [Module]) -> Bool {
+  every at, module in modules {
+    every earlier in 0..at { modules[earlier].name != module.name }
+  }
+}
+
 fn number_by_name(modules: [Module]) -> Map<Text, Int> {
+  claim succeeds == has_distinct_names(modules)
+  claim if succeeds { is_numbering(result, modules) }
+
   var numbers = Map<Text, Int>()
   for number, module in modules {
+    invariant is_numbering(numbers, modules[..number]) and has_distinct_names(modules[..number])
+
     if numbers.has(module.name) { fail InvalidGraph.listed_twice(module.name) }
     numbers[module.name] = number
   }
@@ -43,8 +103,24 @@ fn number_by_name(modules: [Module]) -> Map<Text, Int> {
 
 // A name may be of a file that isn't loaded, as with a lazy import that hasn't happened yet.
 pub fn loaded_among(names: [Text], numbers: Map<Text, Int>) -> List<Int> {
+  claim every name in names {
+    if numbers.get(name) is some(number) { result.has(number) }
+  }
+
+  claim every number in result {
+    any name in names { numbers.get(name) == number }
+  }
+
   var loaded = List<Int>()
-  for name in names {
+  for at, name in names {
+    invariant every done in names[..at] {
+      if numbers.get(done) is some(number) { loaded.has(number) }
+    }
+
+    invariant every number in loaded {
+      any done in names { numbers.get(done) == number }
+    }
+
     if numbers.get(name) is some(number) { loaded.push(number) }
   }
 
@@ -52,17 +128,56 @@ pub fn loaded_among(names: [Text], numbers: Map<Text, Int>) -> List<Int> {
 }
 
 fn find_importers(imports: [List<Int>]) -> List<List<Int>> {
+  claim result.size == imports.size
+  claim every imported, list in result {
+    every other: Int {
+      list.has(other) == (0 <= other < imports.size and imports[other].has(imported))
+    }
+  }
+
   var importers = List.filled(imports.size, List<Int>())
   for importer, targets in imports {
-    for target in targets { importers[target].push(importer) }
+    invariant importers.size == imports.size
+    invariant every imported, list in importers {
+      every other: Int {
+        list.has(other) == (0 <= other < importer and imports[other].has(imported))
+      }
+    }
+
+    for at, target in targets {
+      invariant importers.size == imports.size
+      invariant every imported, list in importers {
+        every other: Int {
+          list.has(other)
+            == (0 <= other < importer and imports[other].has(imported)
+              or other == importer and targets[..at].has(imported))
+        }
+      }
+
+      importers[target].push(importer)
+    }
   }
 
   importers
 }
 
 fn find_under_acceptors(modules: [Module], imports: [List<Int>]) -> Set<Int> {
+  claim every number, module in modules {
+    if module.accepts { result.has(number) }
+  }
+
+  claim every number in result {
+    if 0 <= number < imports.size {
+      every imported in imports[number] { result.has(imported) }
+    }
+  }
+
   var acceptors = List<Int>()
   for number, module in modules {
+    invariant every done in 0..number {
+      if modules[done].accepts { acceptors.has(done) }
+    }
+
     if module.accepts { acceptors.push(number) }
   }
 

@@ -105,8 +105,10 @@ fn check_deepest_graph(port: net.Port) {
 fn check_longest_lists(port: net.Port) {
   var watcher = Client(port), preview = Client(port)
   names: List<Text> = List.filled(max_line_size / 3 - 100, "")
+  main_module = Module { name: "main", imports: names, accepts: true }
+  modules: List<Module> = [main_module, Module { name: "" }]
   for _ in 0..3 {
-    preview.subscribe([Module { name: "main", imports: names, accepts: true }, Module { name: "" }])
+    preview.subscribe(modules)
     preview.expect_line(patch(watcher.publish(names), ["", "main"]))
   }
 }
