@@ -5,6 +5,8 @@ import ./imports { ImportGraph }
 // A module comes after those that it imports. A circle is broken at its accepting modules, since
 // their importers don't need the new version. A circle that has none runs as it did at page load.
 pub fn rerun_order(page: ImportGraph, stale: [Int]) -> List<Int> {
+  claim is_permutation(result, stale)
+
   turns = find_turns(page, stale)
   stale.sorted_by(module => turns[module])  // A sort can't drop or repeat one, whatever the turns.
 }

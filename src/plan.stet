@@ -1,16 +1,78 @@
 // Decides what a batch of changed files means for one preview.
-import ./imports { ImportGraph, loaded_among }
+part plan_proof
+
+import ./imports { ImportGraph, does_import, loaded_among }
 import ./order { rerun_order }
+import ./rules
 
 // A patch lists the modules to rerun, in order. A reload has the path that forced it, which leads
 // from a changed file up through its importers.
 pub type Plan = unaffected | patch(List<Text>) | reload(List<Text>)
 
 pub fn decide(page: ImportGraph, changed: [Text]) -> Plan {
-  steps = climb(page, loaded_among(changed, page.numbers))
+  // A preview hears nothing if it never loaded a changed file, and only then.
+  claim (result is :unaffected) == not any name in changed { rules.is_loaded(page, name) }
+
+  // If any import path reaches the entry point without an accepting module, the preview reloads.
+  claim every path: List<Text> {
+    if rules.is_unaccepted_path(page, changed, path) and rules.is_entry(page, path[path.size - 1]) {
+      result is :reload(_)
+    }
+  }
+
+  // A patch leaves no old code running, and has each module once.
+  claim if result is :patch(rerun) { rules.is_enough(page, changed, rerun) }
+  claim if result is :patch(rerun) { rules.has_no_repeats(rerun) }
+
+  // It goes no further than the nearest accepting modules: any list that's enough has all of it.
+  claim if result is :patch(rerun) {
+    every other: List<Text> {
+      if rules.is_enough(page, changed, other) {
+        every name in rerun { other.has(name) }
+      }
+    }
+  }
+
+  // It has only loaded modules, and no dead end.
+  claim if result is :patch(rerun) {
+    every name in rerun {
+      rules.is_loaded(page, name)
+        and not rules.is_stranded(page, name)
+        and if rules.is_entry(page, name) { rules.accepts(page, name) }
+    }
+  }
+
+  // A preview never loses its state without a reason.
+  claim if result is :reload(path) {
+    rules.is_unaccepted_path(page, changed, path)
+      and (rules.is_entry(page, path[path.size - 1])
+        or rules.is_stranded(page, path[path.size - 1]))
+  }
+
+  loaded = loaded_among(changed, page.numbers)
+  steps = climb(page, loaded)
   if steps.is_empty() { return :unaffected }
+  prove steps[0].from is none and loaded.has(steps[0].module)
   if dead_end(page, steps) is some(at) { return :reload(names_of(page, path_to(steps, at))) }
-  :patch(names_of(page, rerun_order(page, steps.map(step => step.module))))
+
+  rerun = names_of(page, rerun_order(page, steps.map(step => step.module)))
+  prove has_names_of(page, rerun, modules_in(steps))
+  proof climb_is_enough(page, changed, steps, rerun)
+  prove every other: List<Text> {
+    if rules.is_enough(page, changed, other) {
+      every name in rerun { other.has(name) }
+    }
+  } by {
+    climb_is_needed(page, changed, loaded, steps, other, steps.size)
+  }
+
+  prove every path: List<Text> {
+    if rules.is_unaccepted_path(page, changed, path) { rerun.has(path[path.size - 1]) }
+  } by {
+    enough_has_path(page, changed, rerun, path, path.size - 1)
+  }
+
+  :patch(rerun)
 }
 
 // A module that the climb reached, and the position of the step that led to it. A changed module
@@ -20,16 +82,37 @@ data Step { module: Int, from: Int? }
 // Finds the changed modules and their importers, nearest first, and goes no higher than a module
 // that accepts.
 fn climb(page: ImportGraph, changed: [Int]) -> List<Step> {
+  proved require every module in changed { 0 <= module < page.modules.size }
+  claim is_justified(page, changed, result) and rules.has_no_repeats(modules_in(result))
+  claim every module in changed { modules_in(result).has(module) }
+  claim has_importers(page, modules_in(result), result.size)
+
   var steps = List<Step>(), seen = Set<Int>()
-  for module in changed {
+  for done, module in changed {
+    invariant is_justified(page, changed, steps) and rules.has_no_repeats(modules_in(steps))
+    invariant every other: Int { seen.has(other) == modules_in(steps).has(other) }
+    invariant every other in changed[..done] { seen.has(other) }
+
     if seen.add(module) { steps.push(Step { module, from: none }) }
   }
 
   var at = 0
   while at < steps.size {
+    invariant is_justified(page, changed, steps) and rules.has_no_repeats(modules_in(steps))
+    invariant every other: Int { seen.has(other) == modules_in(steps).has(other) }
+    invariant every other in changed { seen.has(other) }
+    invariant 0 <= at and has_importers(page, modules_in(steps), at)
+
     module = steps[at].module
     if not page.modules[module].accepts {
-      for importer in page.importers[module] {
+      for done, importer in page.importers[module] {
+        invariant is_justified(page, changed, steps) and rules.has_no_repeats(modules_in(steps))
+        invariant every other: Int { seen.has(other) == modules_in(steps).has(other) }
+        invariant every other in changed { seen.has(other) }
+        invariant at < steps.size and steps[at].module == module
+        invariant has_importers(page, modules_in(steps), at)
+        invariant every other in page.importers[module][..done] { seen.has(other) }
+
         if seen.add(importer) { steps.push(Step { module: importer, from: at }) }
       }
     }
@@ -48,8 +131,16 @@ fn dead_end(page: ImportGraph, steps: [Step]) -> Int? {
 }
 
 fn path_to(steps: [Step], end: Int) -> List<Int> {
+  claim result.size > 0 and result[result.size - 1] == steps[end].module
+  claim any step in steps { step.module == result[0] and step.from is none }
+  claim every next in 1..result.size { is_step(steps, result[next - 1], result[next]) }
+
   var path: List<Int> = [steps[end].module], at = end
   while steps[at].from is some(from) {
+    invariant 0 <= at < steps.size and path.size > 0
+    invariant path[0] == steps[end].module and path[path.size - 1] == steps[at].module
+    invariant every next in 1..path.size { is_step(steps, path[next], path[next - 1]) }
+
     path.push(steps[from].module)
     at = from
   }
