@@ -30,8 +30,23 @@ fn size_of(batch: Batch) -> Int { overhead + batch.value.sum(file => overhead + 
 
 // Adds a batch, and returns its number.
 pub fn History.publish(edit self, take batch: Batch) -> Int {
+  claim result == @latest and @latest == old @latest + 1
+  claim @batches.get(result) == old batch
+
+  // An earlier batch may be forgotten, but it never turns into another.
+  claim every number: Int {
+    number == result
+      or @batches.get(number) is none
+      or identical(@batches.get(number), (old self).batches.get(number))
+  }
+
   @size += size_of(batch)
   while @size > @max_size and @oldest <= @latest {
+    invariant every number: Int {
+      @batches.get(number) is none
+        or identical(@batches.get(number), (old self).batches.get(number))
+    }
+
     @size -= size_of(@batches.at(@oldest))
     @batches.remove(@oldest)
     @oldest += 1
@@ -52,6 +67,11 @@ pub data Place { joined: Int, heard: Int }
 // A preview that subscribes again keeps its place, or goes back to `since`. Returns none if `since`
 // can't have come from this connection, as it may then be a number from before a restart.
 pub fn place_after_subscribing(place: Place?, since: Int?, latest: Int) -> Place? {
+  // Subscribing again never skips a batch.
+  claim if place is some(before) and result is some(after) { after.heard <= before.heard }
+  claim if since is some(number) and result is some(after) { after.heard == number }
+  claim if since is none { result is not none }
+
   wanted = since else return place else Place { joined: latest, heard: latest }
   current = try place
   if current.joined <= wanted <= current.heard { Place { ..current, heard: wanted } } else { none }
