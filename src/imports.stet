@@ -112,15 +112,7 @@ pub fn loaded_among(names: [Text], numbers: Map<Text, Int>) -> List<Int> {
   }
 
   var loaded = List<Int>()
-  for at, name in names {
-    invariant every done in names[..at] {
-      if numbers.get(done) is some(number) { loaded.has(number) }
-    }
-
-    invariant every number in loaded {
-      any done in names { numbers.get(done) == number }
-    }
-
+  for name in names {
     if numbers.get(name) is some(number) { loaded.push(number) }
   }
 
@@ -137,15 +129,7 @@ fn find_importers(imports: [List<Int>]) -> List<List<Int>> {
 
   var importers = List.filled(imports.size, List<Int>())
   for importer, targets in imports {
-    invariant importers.size == imports.size
-    invariant every imported, list in importers {
-      every other: Int {
-        list.has(other) == (0 <= other < importer and imports[other].has(imported))
-      }
-    }
-
     for at, target in targets {
-      invariant importers.size == imports.size
       invariant every imported, list in importers {
         every other: Int {
           list.has(other)

@@ -137,7 +137,6 @@ fn path_to(steps: [Step], end: Int) -> List<Int> {
 
   var path: List<Int> = [steps[end].module], at = end
   while steps[at].from is some(from) {
-    invariant 0 <= at < steps.size and path.size > 0
     invariant path[0] == steps[end].module and path[path.size - 1] == steps[at].module
     invariant every next in 1..path.size { is_step(steps, path[next], path[next - 1]) }
 

@@ -47,14 +47,6 @@ proof fn climb_is_enough(page: ImportGraph, changed: [Text], steps: [Step], reru
   }
 
   claim rules.is_enough(page, changed, rerun)
-
-  prove every name in rerun {
-    every importer, module in page.modules {
-      if not rules.accepts(page, name) and module.imports.has(name) { rerun.has(module.name) }
-    }
-  } by {
-    prove page.importers[page.numbers[name]].has(importer)
-  }
 }
 
 proof fn climb_is_needed(
