@@ -209,6 +209,20 @@ test "a preview that stops reading, or leaves, holds up nobody else" {
   })
 }
 
+test "a preview that stays stuck loses its connection, and no notice is skipped before that" {
+  with_broker(() => {
+    long_name = "x".repeat(40_000)
+    _ = subscribe("stuck", "main > {long_name}; {long_name}* > util; util")
+    for _ in 0..5 { _ = publish(["util"]) }
+    wait(2m)
+
+    reply = write_bytes("stuck", "", 1s)
+    notices = List.filled_by(5, i => patch(i + 1, ["util", long_name])).join("\n")
+    expect notices.bytes.starts_with(reply.bytes())
+    expect reply.is_closed()
+  })
+}
+
 test "a client may be silent for hours, but not in the middle of a line" {
   with_broker(() => {
     expect receive("watcher").is_empty()
