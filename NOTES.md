@@ -20,3 +20,19 @@
 6. A module reruns after the modules that it imports, unless they form a circle.
 7. A preview never misses a save without knowing: it hears of the batches that concern it in order,
    or its connection ends. One that's stuck holds up nobody else.
+
+## Other rules
+- An import of a module that isn't listed is ignored, as it may be a lazy one that hasn't loaded
+  yet.
+- A subscription is refused if it lists a module twice, or doesn't list its entry point.
+- A request with an unknown member is refused. Every refusal closes the connection.
+- `since` is refused on a connection's first subscription, and if it's before that subscription's
+  batch or after the last one that the broker has dealt with for this preview.
+- A preview gets at most one notice for a batch with each subscription, and batches aren't merged.
+- After a patch or a reload, the broker goes on using the same graph until the preview subscribes
+  again.
+- A reload gives a shortest path to the entry point, if the change reaches it.
+- An empty batch gets a number. One connection may both subscribe and publish.
+- The broker remembers about 64 MiB of batches. A preview that needs an older one gets an error.
+- A client may be silent for as long as it likes between lines. It's disconnected if it stalls for
+  60 seconds in the middle of one, or reads nothing for that long while the broker waits to write.
