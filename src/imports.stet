@@ -173,6 +173,8 @@ fn find_under_acceptors(modules: [Module], imports: [List<Int>]) -> Set<Int> {
 fn find_load_positions(entry: Int, imports: [List<Int>]) -> List<Int> {
   starts = [entry] + List.filled_by(imports.size, number => number)
   var positions = List.filled(imports.size, 0)
+
+  // allow(slow-guard): the starts are checked once, and the search visits them all anyway.
   for position, number in Graph.of_lists(imports).postorder(starts) { positions[number] = position }
   positions
 }

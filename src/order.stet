@@ -15,6 +15,8 @@ fn find_turns(page: ImportGraph, stale: [Int]) -> Map<Int, Int> {
   modules = stale.sorted_by(module => page.load_positions[module])
   edges = imports_among(page, modules)
   needed = edges.filter_edges((_, edge) => not page.modules[modules[edge.target]].accepts)
+
+  // allow(slow-guard): the starts are checked once, and the search visits them all anyway.
   positions(needed.postorder(search_order(edges)).map(node => modules[node]))
 }
 
