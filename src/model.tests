@@ -35,9 +35,29 @@ fn World.is_dead_end(self, name: Str) -> Bool {
   name == entry or not @above(name, stops: false).any(other => @accepts(other))
 }
 
+// Loads a module as a browser does: its imports from top to bottom, and then itself.
+fn World.load(self, name: Str, edit begun: Set<Text>, edit ran: List<Text>) {
+  module = @module(name) else return
+  if not begun.add(name) { return }
+  for imported in module.imports { @load(imported, edit begun, edit ran) }
+  ran.push(name)
+}
+
+fn World.load_order(self) -> List<Text> {
+  var begun = Set<Text>(), ran = List<Text>()
+  @load(entry, edit begun, edit ran)
+  for module in @modules { @load(module.name, edit begun, edit ran) }
+  ran
+}
+
 fn World.check_order(self, rerun: [Text]) {
   patched = World { modules: @modules.filter(module => rerun.has(module.name)), changed: [] }
+  loaded = @load_order()
   for at, name in rerun {
+    // The modules that share a circle with this one, where nothing accepts.
+    circle = @above(name, stops: true).filter(other => @above(other, stops: true).has(name))
+    expect rerun.filter(other => circle.has(other)) == loaded.filter(other => circle.has(other))
+
     for later in rerun[at + 1..] {
       if not (@module(name) else panic("it's loaded")).imports.has(later) { continue }
 
@@ -96,5 +116,21 @@ test "larger pages get the right plan" (seed: u64) {
     for count in 1..=3 {
       World { modules, changed: List.filled_by(count, _ => "m{rng.below(size + 1)}") }.check()
     }
+  }
+}
+
+// Most random pages reload. These are always patched, so they try many more orders.
+test "circles within circles rerun in the right order" (seed: u64) {
+  var rng = random.new(seed)
+  for _ in 0..20 {
+    modules = List.filled_by(8, index => Module {
+      name: "m{index}",
+      imports: List.filled_by(1 + rng.below(2), _ => "m{1 + rng.below(7)}"),
+      accepts: index == 0 or rng.below(5) == 0,
+    })
+
+    loaded = World { modules, changed: [] }
+    reached = modules.filter(module => loaded.above(module.name, stops: false).has(entry))
+    for module in reached { World { modules: reached, changed: [module.name] }.check() }
   }
 }

@@ -7,31 +7,23 @@ import ./imports { ImportGraph }
 pub fn rerun_order(page: ImportGraph, stale: [Int]) -> List<Int> {
   claim is_permutation(result, stale)
 
-  turns = find_turns(page, stale)
-  stale.sorted_by(module => turns[module])  // A sort can't drop or repeat one, whatever the turns.
-}
-
-fn find_turns(page: ImportGraph, stale: [Int]) -> Map<Int, Int> {
+  // A node's number is its position in `modules`.
   modules = stale.sorted_by(module => page.load_positions[module])
+  nodes = positions(modules)
   edges = imports_among(page, modules)
   needed = edges.filter_edges((_, edge) => not page.modules[modules[edge.target]].accepts)
+  outer = edges.strongly_connected_components().labels
+  inner = needed.strongly_connected_components().labels
 
-  // allow(slow-guard): the starts are checked once, and the search visits them all anyway.
-  positions(needed.postorder(search_order(edges)).map(node => modules[node]))
+  // The sort is stable, so the members of an inner circle stay in the order in which they loaded.
+  modules.sorted_by(module => (outer[nodes[module]], inner[nodes[module]]))
 }
 
-// A node's number is its position in `modules`.
 fn imports_among(page: ImportGraph, modules: [Int]) -> Graph {
   nodes = positions(modules)
   Graph.of(modules, (edges, module) => {
     edges.add_all(page.imports[module].filter_map(imported => nodes.get(imported)))
   })
-}
-
-// Lists each circle's members together, after all else that they import. Nodes are numbered in the
-// order in which they ran, so a circle's highest is the one through which the page entered it.
-fn search_order(edges: Graph) -> List<Int> {
-  edges.strongly_connected_components().to_lists().flat_map(circle => circle.sorted().reversed())
 }
 
 fn positions(modules: [Int]) -> Map<Int, Int> {

@@ -23,6 +23,11 @@ test "a circle runs as it did when the page loaded" {
   expect order_of("main* > b; a > b; b > c; c > a", "a b c main") == "a c b main"
 }
 
+test "a circle keeps that order if the page reached it through a module that isn't rerun" {
+  sketch = "main* > a; a > w b; w > app; app* > c; b > c a; c > b"
+  expect order_of(sketch, "c app b a main") == "b c a app main"
+}
+
 test "a circle is broken at an accepting module, even if the page entered it elsewhere" {
   expect order_of("main* > store; store > app; app* > store", "app store main") == "store app main"
 }
