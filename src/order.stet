@@ -1,5 +1,5 @@
 // Puts a patch's modules in the order in which to rerun them.
-import graph { Graph }
+import ./circles
 import ./imports { ImportGraph }
 
 // A module comes after those that it imports. A circle is broken at its accepting modules, since
@@ -10,23 +10,18 @@ pub fn rerun_order(page: ImportGraph, stale: [Int]) -> List<Int> {
   // A node's number is its position in `modules`.
   modules = stale.sorted_by(module => page.load_positions[module])
   nodes = positions(modules)
-  edges = imports_among(page, modules)
-  needed = edges.filter_edges((_, edge) => not page.modules[modules[edge.target]].accepts)
-  outer = edges.strongly_connected_components().labels
-  inner = needed.strongly_connected_components().labels
+  edges = modules.map(module => page.imports[module].filter_map(imported => nodes.get(imported)))
+  needed = edges.map(targets => targets.filter(node => not page.modules[modules[node]].accepts))
+  outer = circles.rank(edges)
+  inner = circles.rank(needed)
 
   // The sort is stable, so the members of an inner circle stay in the order in which they loaded.
   modules.sorted_by(module => (outer[nodes[module]], inner[nodes[module]]))
 }
 
-fn imports_among(page: ImportGraph, modules: [Int]) -> Graph {
-  nodes = positions(modules)
-  Graph.of(modules, (edges, module) => {
-    edges.add_all(page.imports[module].filter_map(imported => nodes.get(imported)))
-  })
-}
-
 fn positions(modules: [Int]) -> Map<Int, Int> {
+  claim every module, at in result { 0 <= at < modules.size and modules[at] == module }
+
   var found = Map<Int, Int>()
   for at, module in modules { found[module] = at }
   found
