@@ -21,7 +21,8 @@ pub type ImportGraph {
   pub readonly load_positions: List<Int>,  // how many modules ran before each, at page load
 }
   claim is_numbering(@numbers, @modules) and 0 <= @entry < @modules.size
-  claim are_importers(@importers, @modules)
+  claim are_imports(@imports, @modules) and are_importers(@importers, @modules)
+  claim @load_positions.size == @modules.size
   claim covers_acceptors(@under_acceptors, @modules)
 
 // Each module's name leads to its position, and no other name leads anywhere.
@@ -36,6 +37,14 @@ pub spec fn does_import(modules: [Module], importer: Int, imported: Int) -> Bool
   0 <= importer < modules.size
     and 0 <= imported < modules.size
     and modules[importer].imports.has(modules[imported].name)
+}
+
+pub spec fn are_imports(imports: [List<Int>], modules: [Module]) -> Bool {
+  imports.size == modules.size and every importer, list in imports {
+    every imported: Int {
+      list.has(imported) == does_import(modules, importer, imported)
+    }
+  }
 }
 
 pub spec fn are_importers(importers: [List<Int>], modules: [Module]) -> Bool {
@@ -68,11 +77,7 @@ pub fn ImportGraph.new(entry_name: Str, take modules: List<Module>) -> ImportGra
   numbers = number_by_name(modules)
   entry = numbers.get(entry_name) else fail InvalidGraph.entry_not_loaded(entry_name)
   imports = modules.map(module => loaded_among(module.imports, numbers))
-  prove every importer, list in imports {
-    every imported: Int {
-      list.has(imported) == does_import(modules, importer, imported)
-    }
-  }
+  prove are_imports(imports, modules)
 
   importers = find_importers(imports)
   under_acceptors = find_under_acceptors(modules, imports)

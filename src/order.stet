@@ -1,28 +1,63 @@
 // Puts a patch's modules in the order in which to rerun them.
+part order_proof
+
 import ./circles
-import ./imports { ImportGraph }
+import ./imports { ImportGraph, does_import }
+import ./rules
 
 // A module comes after those that it imports. A circle is broken at its accepting modules, since
 // their importers don't need the new version. A circle that has none runs as it did at page load.
-pub fn rerun_order(page: ImportGraph, stale: [Int]) -> List<Int> {
-  claim is_permutation(result, stale)
+pub fn rerun_order(page: ImportGraph, stale: [Int]) -> List<Text> {
+  proved require rules.has_no_repeats(stale)
+  proved require every module in stale { 0 <= module < page.modules.size }
+  claim rules.has_no_repeats(result) and rules.has_names_of(page, result, stale)
+  claim rules.has_imports_first(page, result) and rules.has_circles_as_loaded(page, result)
 
   // A node's number is its position in `modules`.
   modules = stale.sorted_by(module => page.load_positions[module])
-  nodes = positions(modules)
-  edges = modules.map(module => page.imports[module].filter_map(imported => nodes.get(imported)))
-  needed = edges.map(targets => targets.filter(node => not page.modules[modules[node]].accepts))
+  prove rules.has_no_repeats(modules)
+  prove every module in modules { 0 <= module < page.modules.size }
+  edges = imports_among(page, modules)
   outer = circles.rank(edges)
+  needed = without_acceptors(page, modules, edges)
   inner = circles.rank(needed)
-
-  // The sort is stable, so the members of an inner circle stay in the order in which they loaded.
-  modules.sorted_by(module => (outer[nodes[module]], inner[nodes[module]]))
+  order = sort_nodes(outer, inner)
+  rerun = order.map(node => page.modules[modules[node]].name)
+  prove rules.has_names_of(page, rerun, modules)
+  proof imports_come_first(page, modules, edges, needed, outer, inner, order, rerun)
+  proof circles_stay_as_loaded(page, modules, edges, needed, outer, inner, order, rerun)
+  rerun
 }
 
-fn positions(modules: [Int]) -> Map<Int, Int> {
-  claim every module, at in result { 0 <= at < modules.size and modules[at] == module }
+fn imports_among(page: ImportGraph, modules: [Int]) -> List<List<Int>> {
+  proved require rules.has_no_repeats(modules)
+  proved require every module in modules { 0 <= module < page.modules.size }
+  claim has_edges(page, modules, result, false)
 
-  var found = Map<Int, Int>()
-  for at, module in modules { found[module] = at }
-  found
+  var nodes = Map<Int, Int>()
+  for node, module in modules {
+    invariant every done in 0..node { nodes.get(modules[done]) == done }
+    invariant every other, done in nodes { 0 <= done < node and modules[done] == other }
+
+    nodes[module] = node
+  }
+
+  modules.map(module => page.imports[module].filter_map(imported => nodes.get(imported)))
+}
+
+// Leaves out the edges that lead to an accepting module.
+fn without_acceptors(page: ImportGraph, modules: [Int], edges: [List<Int>]) -> List<List<Int>> {
+  proved require has_edges(page, modules, edges, false)
+  claim has_edges(page, modules, result, true)
+
+  edges.map(targets => targets.filter(node => not page.modules[modules[node]].accepts))
+}
+
+// Nodes are numbered as they loaded, so that's how the members of an inner circle come out.
+fn sort_nodes(outer: [Int], inner: [Int]) -> List<Int> {
+  proved require outer.size == inner.size
+  claim is_sorted_by_ranks(result, outer, inner)
+
+  nodes = List.filled_by(outer.size, node => node)
+  nodes.sorted_by(node => (outer[node], inner[node], node))
 }

@@ -2,8 +2,7 @@ import ./sketch { graph_of }
 
 fn order_of(sketch: Str, stale: Str) -> Text {
   page = graph_of(sketch)
-  rerun = rerun_order(page, stale.words().map(name => page.numbers[name]))
-  rerun.map(module => page.modules[module].name).join(" ")
+  rerun_order(page, stale.words().map(name => page.numbers[name])).join(" ")
 }
 
 test "a module waits for its longest chain of imports" {

@@ -33,6 +33,11 @@ pub fn decide(page: ImportGraph, changed: [Text]) -> Plan {
     }
   }
 
+  // A module reruns after what it imports, unless they form a circle.
+  claim if result is :patch(rerun) {
+    rules.has_imports_first(page, rerun) and rules.has_circles_as_loaded(page, rerun)
+  }
+
   // It has only loaded modules, and no dead end.
   claim if result is :patch(rerun) {
     every name in rerun {
@@ -55,8 +60,8 @@ pub fn decide(page: ImportGraph, changed: [Text]) -> Plan {
   prove steps[0].from is none and loaded.has(steps[0].module)
   if dead_end(page, steps) is some(at) { return :reload(names_of(page, path_to(steps, at))) }
 
-  rerun = names_of(page, rerun_order(page, steps.map(step => step.module)))
-  prove has_names_of(page, rerun, modules_in(steps))
+  rerun = rerun_order(page, steps.map(step => step.module))
+  prove rules.has_names_of(page, rerun, modules_in(steps))
   proof climb_is_enough(page, changed, steps, rerun)
   prove every other: List<Text> {
     if rules.is_enough(page, changed, other) {

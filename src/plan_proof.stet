@@ -30,17 +30,8 @@ spec fn is_step(steps: [Step], below: Int, above: Int) -> Bool {
   }
 }
 
-spec fn has_names_of(page: ImportGraph, names: [Text], modules: [Int]) -> Bool {
-  (every module in modules {
-    0 <= module < page.modules.size and names.has(page.modules[module].name)
-  })
-    and every name in names {
-      page.numbers.get(name) is some(number) and modules.has(number)
-    }
-}
-
 proof fn climb_is_enough(page: ImportGraph, changed: [Text], steps: [Step], rerun: [Text]) {
-  require has_names_of(page, rerun, modules_in(steps))
+  require rules.has_names_of(page, rerun, modules_in(steps))
   require has_importers(page, modules_in(steps), steps.size)
   require every name in changed {
     if page.numbers.get(name) is some(number) { modules_in(steps).has(number) }

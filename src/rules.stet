@@ -39,8 +39,72 @@ pub spec fn is_enough(page: ImportGraph, changed: [Text], rerun: [Text]) -> Bool
     }
 }
 
+// In a chain, each module imports the next.
+pub spec data Chain { names: List<Text> }
+
+pub spec fn is_chain(page: ImportGraph, names: [Text], from: Str, to: Str) -> Bool {
+  names.size > 0
+    and names[0] == from
+    and names[names.size - 1] == to
+    and every at in 1..names.size { is_importer(page, names[at - 1], names[at]) }
+}
+
+// A chain leads from one module to the other, and has only these modules.
+pub spec fn leads_to(page: ImportGraph, among: [Text], from: Str, to: Str) -> Bool {
+  opaque
+  any chain: Chain {
+    is_chain(page, chain.names, from, to) and every name in chain.names { among.has(name) }
+  }
+}
+
+pub spec fn not_accepting(page: ImportGraph, names: [Text]) -> [Text] {
+  names.filter(name => not accepts(page, name))
+}
+
+// A module reruns before one that it imports only if they're on a circle of rerun modules. Even
+// then, the import has to be one that accepts, unless nothing on that circle does.
+pub spec fn has_imports_first(page: ImportGraph, rerun: [Text]) -> Bool {
+  every at, later in rerun {
+    every before in 0..at {
+      if is_importer(page, rerun[before], later) {
+        leads_to(page, rerun, later, rerun[before])
+          and (accepts(page, later)
+            or leads_to(page, not_accepting(page, rerun), later, rerun[before]))
+      }
+    }
+  }
+}
+
+// The modules of a circle where nothing accepts rerun in the order in which they loaded.
+pub spec fn has_circles_as_loaded(page: ImportGraph, rerun: [Text]) -> Bool {
+  every at, later in rerun {
+    every before in 0..at {
+      if leads_to(page, not_accepting(page, rerun), rerun[before], later)
+          and leads_to(page, not_accepting(page, rerun), later, rerun[before]) {
+        not loaded_before(page, later, rerun[before])
+      }
+    }
+  }
+}
+
+pub spec fn loaded_before(page: ImportGraph, first: Str, second: Str) -> Bool {
+  page.numbers.get(first) is some(one)
+    and page.numbers.get(second) is some(other)
+    and page.load_positions[one] < page.load_positions[other]
+}
+
 pub spec fn has_no_repeats<T: Exact + Equal>(items: [T]) -> Bool {
   every at, item in items {
     every earlier in 0..at { items[earlier] != item }
   }
+}
+
+// The list has the names of these modules, and no others.
+pub spec fn has_names_of(page: ImportGraph, names: [Text], modules: [Int]) -> Bool {
+  (every module in modules {
+    0 <= module < page.modules.size and names.has(page.modules[module].name)
+  })
+    and every name in names {
+      page.numbers.get(name) is some(number) and modules.has(number)
+    }
 }
