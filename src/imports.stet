@@ -24,6 +24,7 @@ pub type ImportGraph {
   claim are_imports(@imports, @modules) and are_importers(@importers, @modules)
   claim @load_positions.size == @modules.size
   claim covers_acceptors(@under_acceptors, @modules)
+  claim descends_from_acceptors(@under_acceptors.keys(), @modules)
 
 // Each module's name leads to its position, and no other name leads anywhere.
 pub spec fn is_numbering(numbers: Map<Text, Int>, modules: [Module]) -> Bool {
@@ -65,6 +66,15 @@ pub spec fn covers_acceptors(set: Set<Int>, modules: [Module]) -> Bool {
         if does_import(modules, importer, imported) { set.has(imported) }
       }
     }
+}
+
+// Each module in the list accepts, or is imported by an earlier one.
+pub spec fn descends_from_acceptors(list: [Int], modules: [Module]) -> Bool {
+  every at, number in list {
+    0 <= number < modules.size
+      and (modules[number].accepts
+        or any earlier in 0..at { does_import(modules, list[earlier], number) })
+  }
 }
 
 pub fn ImportGraph.new(entry_name: Str, take modules: List<Module>) -> ImportGraph {
@@ -151,21 +161,16 @@ fn find_importers(imports: [List<Int>]) -> List<List<Int>> {
 }
 
 fn find_under_acceptors(modules: [Module], imports: [List<Int>]) -> Set<Int> {
-  claim every number, module in modules {
-    if module.accepts { result.has(number) }
-  }
-
-  claim every number in result {
-    if 0 <= number < imports.size {
-      every imported in imports[number] { result.has(imported) }
-    }
-  }
+  proved require are_imports(imports, modules)
+  claim covers_acceptors(result, modules) and descends_from_acceptors(result.keys(), modules)
 
   var acceptors = List<Int>()
   for number, module in modules {
     invariant every done in 0..number {
       if modules[done].accepts { acceptors.has(done) }
     }
+
+    invariant every done in acceptors { 0 <= done < number and modules[done].accepts }
 
     if module.accepts { acceptors.push(number) }
   }

@@ -20,6 +20,14 @@ pub fn decide(page: ImportGraph, changed: [Text]) -> Plan {
     }
   }
 
+  // So it does if a path reaches a module that has no accepting one anywhere above it.
+  claim every path: List<Text> {
+    if rules.is_unaccepted_path(page, changed, path)
+        and rules.is_stranded(page, path[path.size - 1]) {
+      result is :reload(_)
+    }
+  }
+
   // A patch leaves no old code running, and has each module once.
   claim if result is :patch(rerun) { rules.is_enough(page, changed, rerun) }
   claim if result is :patch(rerun) { rules.has_no_repeats(rerun) }
@@ -41,24 +49,24 @@ pub fn decide(page: ImportGraph, changed: [Text]) -> Plan {
   // It has only loaded modules, and no dead end.
   claim if result is :patch(rerun) {
     every name in rerun {
-      rules.is_loaded(page, name)
-        and not rules.is_stranded(page, name)
-        and if rules.is_entry(page, name) { rules.accepts(page, name) }
+      rules.is_loaded(page, name) and not rules.is_dead_end(page, name)
     }
   }
 
   // A preview never loses its state without a reason.
   claim if result is :reload(path) {
-    rules.is_unaccepted_path(page, changed, path)
-      and (rules.is_entry(page, path[path.size - 1])
-        or rules.is_stranded(page, path[path.size - 1]))
+    rules.is_unaccepted_path(page, changed, path) and rules.is_dead_end(page, path[path.size - 1])
   }
 
   loaded = loaded_among(changed, page.numbers)
   steps = climb(page, loaded)
   if steps.is_empty() { return :unaffected }
   prove steps[0].from is none and loaded.has(steps[0].module)
-  if dead_end(page, steps) is some(at) { return :reload(names_of(page, path_to(steps, at))) }
+  if dead_end(page, steps) is some(at) {
+    path = names_of(page, path_to(steps, at))
+    prove rules.is_unaccepted_path(page, changed, path)
+    return :reload(path)
+  }
 
   rerun = rerun_order(page, steps.map(step => step.module))
   prove rules.has_names_of(page, rerun, modules_in(steps))
@@ -71,12 +79,8 @@ pub fn decide(page: ImportGraph, changed: [Text]) -> Plan {
     climb_is_needed(page, changed, loaded, steps, other, steps.size)
   }
 
-  prove every path: List<Text> {
-    if rules.is_unaccepted_path(page, changed, path) { rerun.has(path[path.size - 1]) }
-  } by {
-    enough_has_path(page, changed, rerun, path, path.size - 1)
-  }
-
+  prove every name in rerun { not rules.is_dead_end(page, name) }
+  proof paths_end_well(page, changed, rerun)
   :patch(rerun)
 }
 
@@ -131,6 +135,20 @@ fn climb(page: ImportGraph, changed: [Int]) -> List<Step> {
 // Finds a step whose change nothing can accept. The entry point comes first, since the path to it
 // tells the developer most.
 fn dead_end(page: ImportGraph, steps: [Step]) -> Int? {
+  proved require every step in steps { 0 <= step.module < page.modules.size }
+  claim match result {
+    some(at) =>
+      0 <= at < steps.size and rules.is_dead_end(page, page.modules[steps[at].module].name)
+    none => every step in steps { not rules.is_dead_end(page, page.modules[step.module].name) }
+  }
+
+  prove every step in steps {
+    rules.is_stranded(page, page.modules[step.module].name)
+      == not page.under_acceptors.has(step.module)
+  } by {
+    stranded_is_known(page, step.module)
+  }
+
   steps.find_where(step => step.module == page.entry and not page.modules[step.module].accepts)
     else steps.find_where(step => not page.under_acceptors.has(step.module))
 }

@@ -68,3 +68,85 @@ proof fn enough_has_path(page: ImportGraph, changed: [Text], rerun: [Text], path
 
   if at > 0 { enough_has_path(page, changed, rerun, path, at - 1) }
 }
+
+proof fn paths_end_well(page: ImportGraph, changed: [Text], rerun: [Text]) {
+  require rules.is_enough(page, changed, rerun)
+  require every name in rerun { not rules.is_dead_end(page, name) }
+  claim every path: List<Text> {
+    if rules.is_unaccepted_path(page, changed, path) {
+      not rules.is_entry(page, path[path.size - 1])
+        and not rules.is_stranded(page, path[path.size - 1])
+    }
+  } by {
+    enough_has_path(page, changed, rerun, path, path.size - 1)
+  }
+}
+
+// The modules that aren't in `under_acceptors` are exactly the stranded ones.
+proof fn stranded_is_known(page: ImportGraph, module: Int) {
+  require 0 <= module < page.modules.size
+  claim rules.is_stranded(page, page.modules[module].name) == not page.under_acceptors.has(module)
+
+  name = page.modules[module].name
+  if page.under_acceptors.keys().find(module) is some(at) {
+    has_acceptor_above(page, at)
+  } else {
+    prove every chain: rules.Chain {
+      if chain.names.size > 0 and rules.is_chain(page, chain.names, chain.names[0], name) {
+        not rules.accepts(page, chain.names[0])
+      }
+    } by {
+      if rules.accepts(page, chain.names[0]) {
+        chain_is_covered(page, chain.names, chain.names.size - 1)
+      }
+    }
+  }
+}
+
+proof fn chain_is_covered(page: ImportGraph, names: [Text], end: Int) {
+  require 0 <= end < names.size, rules.accepts(page, names[0]), rules.is_loaded(page, names[end])
+  require every at in 1..names.size { rules.is_importer(page, names[at - 1], names[at]) }
+  claim page.numbers.get(names[end]) is some(number) and page.under_acceptors.has(number)
+
+  if end > 0 { chain_is_covered(page, names, end - 1) }
+}
+
+proof fn has_acceptor_above(page: ImportGraph, at: Int) {
+  require 0 <= at < page.under_acceptors.size
+  claim not rules.is_stranded(page, page.modules[page.under_acceptors.keys()[at]].name)
+  decreases at
+
+  list = page.under_acceptors.keys()
+  name = page.modules[list[at]].name
+  if page.modules[list[at]].accepts {
+    chain_rescues(page, rules.Chain { names: [name] }, name)
+  } else {
+    prove every earlier in 0..at {
+      if does_import(page.modules, list[earlier], list[at]) { not rules.is_stranded(page, name) }
+    } by {
+      has_acceptor_above(page, earlier)
+      import_is_not_stranded(page, page.modules[list[earlier]].name, name)
+    }
+  }
+}
+
+proof fn import_is_not_stranded(page: ImportGraph, importer: Text, imported: Text) {
+  require not rules.is_stranded(page, importer), rules.is_importer(page, importer, imported)
+  claim not rules.is_stranded(page, imported)
+
+  prove every chain: rules.Chain {
+    if chain.names.size > 0
+        and rules.is_chain(page, chain.names, chain.names[0], importer)
+        and rules.accepts(page, chain.names[0]) {
+      not rules.is_stranded(page, imported)
+    }
+  } by {
+    chain_rescues(page, rules.Chain { names: chain.names + [imported] }, imported)
+  }
+}
+
+proof fn chain_rescues(page: ImportGraph, chain: rules.Chain, name: Str) {
+  require chain.names.size > 0, rules.accepts(page, chain.names[0])
+  require rules.is_chain(page, chain.names, chain.names[0], name)
+  claim not rules.is_stranded(page, name)
+}

@@ -21,12 +21,6 @@ pub spec fn is_unaccepted_path(page: ImportGraph, changed: [Text], path: [Text])
     and every at in 1..path.size { is_importer(page, path[at], path[at - 1]) }
 }
 
-// By ImportGraph's claim, no module accepts here or anywhere above. It's only tested that every
-// such module counts as stranded.
-pub spec fn is_stranded(page: ImportGraph, name: Str) -> Bool {
-  page.numbers.get(name) is some(number) and not page.under_acceptors.has(number)
-}
-
 // After rerunning these modules, nothing is left that holds on to old code.
 pub spec fn is_enough(page: ImportGraph, changed: [Text], rerun: [Text]) -> Bool {
   (every name in changed {
@@ -47,6 +41,21 @@ pub spec fn is_chain(page: ImportGraph, names: [Text], from: Str, to: Str) -> Bo
     and names[0] == from
     and names[names.size - 1] == to
     and every at in 1..names.size { is_importer(page, names[at - 1], names[at]) }
+}
+
+// No module accepts here or anywhere above.
+pub spec fn is_stranded(page: ImportGraph, name: Str) -> Bool {
+  opaque
+  every chain: Chain {
+    if chain.names.size > 0 and is_chain(page, chain.names, chain.names[0], name) {
+      not accepts(page, chain.names[0])
+    }
+  }
+}
+
+// A change that gets this far has nothing to accept it.
+pub spec fn is_dead_end(page: ImportGraph, name: Str) -> Bool {
+  not accepts(page, name) and (is_entry(page, name) or is_stranded(page, name))
 }
 
 // A chain leads from one module to the other, and has only these modules.
