@@ -75,7 +75,12 @@ fn World.check(self) {
   forcing = paths.filter(path => @is_dead_end(path[path.size - 1]))
   match plan.decide(ImportGraph(entry, @modules), @changed) {
     :unaffected => expect loaded.is_empty()
-    :reload(path) => expect forcing.has(path)
+    :reload(path) => {
+      expect forcing.has(path)
+      to_entry = forcing.filter(other => other.last() == entry)
+      expect to_entry.is_empty() or to_entry.has(path)
+      expect to_entry.all(other => path.size <= other.size)
+    }
     :patch(rerun) => {
       expect not loaded.is_empty() and forcing.is_empty()
       expect rerun.sorted() == Set.of(paths.flat_map(path => path)).keys().sorted()

@@ -58,6 +58,9 @@ pub fn decide(page: ImportGraph, changed: [Text]) -> Plan {
     rules.is_unaccepted_path(page, changed, path) and rules.is_dead_end(page, path[path.size - 1])
   }
 
+  // If the change reaches the entry point, that reason is a shortest path to it.
+  claim if result is :reload(path) { rules.is_shortest_to_entry(page, changed, path) }
+
   loaded = loaded_among(changed, page.numbers)
   steps = climb(page, loaded)
   if steps.is_empty() { return :unaffected }
@@ -65,6 +68,7 @@ pub fn decide(page: ImportGraph, changed: [Text]) -> Plan {
   if dead_end(page, steps) is some(at) {
     path = names_of(page, path_to(steps, at))
     prove rules.is_unaccepted_path(page, changed, path)
+    proof climb_is_shortest(page, changed, loaded, steps, at, path)
     return :reload(path)
   }
 
@@ -95,12 +99,14 @@ fn climb(page: ImportGraph, changed: [Int]) -> List<Step> {
   claim is_justified(page, changed, result) and rules.has_no_repeats(modules_in(result))
   claim every module in changed { modules_in(result).has(module) }
   claim has_importers(page, modules_in(result), result.size)
+  claim is_nearest_first(page, changed, result)
 
   var steps = List<Step>(), seen = Set<Int>()
   for done, module in changed {
     invariant is_justified(page, changed, steps) and rules.has_no_repeats(modules_in(steps))
     invariant every other: Int { seen.has(other) == modules_in(steps).has(other) }
     invariant every other in changed[..done] { seen.has(other) }
+    invariant every step in steps { step.from is none }
 
     if seen.add(module) { steps.push(Step { module, from: none }) }
   }
@@ -111,6 +117,7 @@ fn climb(page: ImportGraph, changed: [Int]) -> List<Step> {
     invariant every other: Int { seen.has(other) == modules_in(steps).has(other) }
     invariant every other in changed { seen.has(other) }
     invariant 0 <= at and has_importers(page, modules_in(steps), at)
+    invariant is_nearest_first(page, changed, steps) and every step in steps { origin(step) <= at }
 
     module = steps[at].module
     if not page.modules[module].accepts {
@@ -120,6 +127,8 @@ fn climb(page: ImportGraph, changed: [Int]) -> List<Step> {
         invariant every other in changed { seen.has(other) }
         invariant at < steps.size and steps[at].module == module
         invariant has_importers(page, modules_in(steps), at)
+        invariant is_nearest_first(page, changed, steps)
+          and every step in steps { origin(step) <= at }
         invariant every other in page.importers[module][..done] { seen.has(other) }
 
         if seen.add(importer) { steps.push(Step { module: importer, from: at }) }
@@ -142,6 +151,12 @@ fn dead_end(page: ImportGraph, steps: [Step]) -> Int? {
     none => every step in steps { not rules.is_dead_end(page, page.modules[step.module].name) }
   }
 
+  claim if any step in steps {
+    step.module == page.entry and not page.modules[page.entry].accepts
+  } {
+    result is some(at) and steps[at].module == page.entry
+  }
+
   prove every step in steps {
     rules.is_stranded(page, page.modules[step.module].name)
       == not page.under_acceptors.has(step.module)
@@ -154,12 +169,18 @@ fn dead_end(page: ImportGraph, steps: [Step]) -> Int? {
 }
 
 fn path_to(steps: [Step], end: Int) -> List<Int> {
+  proved require every at, step in steps {
+    if step.from is some(from) { 0 <= from < at }
+  }
+
+  claim result.size == depth(steps, end) + 1
   claim result.size > 0 and result[result.size - 1] == steps[end].module
   claim any step in steps { step.module == result[0] and step.from is none }
   claim every next in 1..result.size { is_step(steps, result[next - 1], result[next]) }
 
   var path: List<Int> = [steps[end].module], at = end
   while steps[at].from is some(from) {
+    invariant path.size + depth(steps, at) == depth(steps, end) + 1
     invariant path[0] == steps[end].module and path[path.size - 1] == steps[at].module
     invariant every next in 1..path.size { is_step(steps, path[next], path[next - 1]) }
 

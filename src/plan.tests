@@ -33,6 +33,11 @@ test "a reload names a shortest path" {
   expect plan_for("main > a c; a > b; b > c; c", "c") == "reload c main"
 }
 
+test "a reload names the entry point, even if another dead end is nearer" {
+  expect plan_for("main > a; a > util; stray > util; util", "util") == "reload util a main"
+  expect plan_for("main > a; a > util; stray; util", "stray util") == "reload util a main"
+}
+
 test "the entry point may accept" {
   expect plan_for("main* > util; util", "util") == "patch util main"
 }

@@ -24,6 +24,33 @@ spec fn has_importers(page: ImportGraph, modules: [Int], count: Int) -> Bool {
   }
 }
 
+spec fn origin(step: Step) -> Int { step.from else -1 }
+
+// The steps are in the order of their origins, and each has the earliest origin that it could.
+spec fn is_nearest_first(page: ImportGraph, changed: [Int], steps: [Step]) -> Bool {
+  every at, step in steps {
+    (if changed.has(step.module) { step.from is none }) and every earlier in 0..at {
+      origin(steps[earlier]) <= origin(step)
+        and if does_import(page.modules, step.module, steps[earlier].module)
+            and not page.modules[steps[earlier].module].accepts {
+              origin(step) <= earlier
+            }
+    }
+  }
+}
+
+// How many steps come before this one, on its way up from a changed module.
+spec fn depth(steps: [Step], at: Int) -> Int {
+  claim result >= 0
+  decreases max(at, 0)
+
+  if 0 <= at < steps.size and 0 <= origin(steps[at]) < at {
+    depth(steps, origin(steps[at])) + 1
+  } else {
+    0
+  }
+}
+
 spec fn is_step(steps: [Step], below: Int, above: Int) -> Bool {
   any step in steps {
     step.module == above and step.from is some(from) and steps.get(from)?.module == below
@@ -149,4 +176,86 @@ proof fn chain_rescues(page: ImportGraph, chain: rules.Chain, name: Str) {
   require chain.names.size > 0, rules.accepts(page, chain.names[0])
   require rules.is_chain(page, chain.names, chain.names[0], name)
   claim not rules.is_stranded(page, name)
+}
+
+// What `climb` has shown of its steps, in terms of the names that changed.
+spec fn is_whole_climb(page: ImportGraph, changed: [Text], loaded: [Int], steps: [Step]) -> Bool {
+  is_justified(page, loaded, steps)
+    and is_nearest_first(page, loaded, steps)
+    and has_importers(page, modules_in(steps), steps.size)
+    and every name in changed {
+      if page.numbers.get(name) is some(number) {
+        loaded.has(number) and modules_in(steps).has(number)
+      }
+    }
+}
+
+proof fn climb_is_shortest(
+  page: ImportGraph,
+  changed: [Text],
+  loaded: [Int],
+  steps: [Step],
+  end: Int,
+  path: [Text],
+) {
+  require is_whole_climb(page, changed, loaded, steps), 0 <= end < steps.size
+  require path.size == depth(steps, end) + 1,
+    path[path.size - 1] == page.modules[steps[end].module].name
+  require if any step in steps {
+    step.module == page.entry and not page.modules[page.entry].accepts
+  } {
+    steps[end].module == page.entry
+  }
+
+  claim rules.is_shortest_to_entry(page, changed, path)
+
+  prove every other: List<Text> {
+    if rules.is_unaccepted_path(page, changed, other)
+        and rules.is_entry(page, other[other.size - 1]) {
+      path.size <= other.size and rules.is_entry(page, path[path.size - 1])
+    }
+  } by {
+    climb_keeps_up(page, changed, loaded, steps, other, other.size - 1)
+  }
+}
+
+// The climb reaches each module of an unaccepted path, in no more steps than that path takes.
+proof fn climb_keeps_up(
+  page: ImportGraph,
+  changed: [Text],
+  loaded: [Int],
+  steps: [Step],
+  path: [Text],
+  end: Int,
+) {
+  require is_whole_climb(page, changed, loaded, steps)
+  require rules.is_unaccepted_path(page, changed, path), 0 <= end < path.size
+  claim any step in steps { page.numbers.get(path[end]) == step.module }
+  claim every at, step in steps {
+    if page.numbers.get(path[end]) == step.module { depth(steps, at) <= end }
+  }
+
+  if end > 0 {
+    climb_keeps_up(page, changed, loaded, steps, path, end - 1)
+    if steps.find_where(step => page.numbers.get(path[end - 1]) == step.module) is some(below) {
+      prove page.numbers.get(path[end]) is some(number) and modules_in(steps).has(number)
+      prove every at, step in steps {
+        if page.numbers.get(path[end]) == step.module { depth(steps, at) <= end }
+      } by {
+        prove origin(step) <= below
+        if step.from is some(from) { depth_rises(page, loaded, steps, from, below) }
+      }
+    }
+  }
+}
+
+proof fn depth_rises(page: ImportGraph, loaded: [Int], steps: [Step], earlier: Int, later: Int) {
+  require is_justified(page, loaded, steps), is_nearest_first(page, loaded, steps)
+  require 0 <= earlier <= later < steps.size
+  claim depth(steps, earlier) <= depth(steps, later)
+  decreases later
+
+  if steps[earlier].from is some(from) {
+    depth_rises(page, loaded, steps, from, origin(steps[later]))
+  }
 }

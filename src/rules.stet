@@ -21,6 +21,15 @@ pub spec fn is_unaccepted_path(page: ImportGraph, changed: [Text], path: [Text])
     and every at in 1..path.size { is_importer(page, path[at], path[at - 1]) }
 }
 
+// If an unaccepted path reaches the entry point, this one does too, and none is shorter.
+pub spec fn is_shortest_to_entry(page: ImportGraph, changed: [Text], path: [Text]) -> Bool {
+  every other: List<Text> {
+    if is_unaccepted_path(page, changed, other) and is_entry(page, other[other.size - 1]) {
+      0 < path.size <= other.size and is_entry(page, path[path.size - 1])
+    }
+  }
+}
+
 // After rerunning these modules, nothing is left that holds on to old code.
 pub spec fn is_enough(page: ImportGraph, changed: [Text], rerun: [Text]) -> Bool {
   (every name in changed {
