@@ -1,15 +1,10 @@
-// Handles one connection: it answers each request, and tells a preview of the batches that concern
-// it. Each preview works through the history in its own task, so a slow one holds up nobody else.
+// Handles one connection. Each preview works through the history in its own task, so a slow one
+// holds up nobody else.
 import net
-import shared_state
 import tasks
 import server/listener
-import ./history { Batches, Place, place_after_subscribing }
-import ./imports { ImportGraph }
-import ./plan
-import ./protocol { Message, Patch, Problem, Receipt, Reload, Subscribe, max_line_size }
-
-const batch_published = tasks.Notify.new()
+import ./protocol { Message, Problem, max_line_size }
+import ./session { Session, batch_published }
 
 pub const options: listener.Options = listener.Options {
   idle_timeout: forever,  // Hours may pass between two saves.
@@ -22,8 +17,6 @@ pub const options: listener.Options = listener.Options {
   limits: tasks.Limits { cpu: :per_slice(10s), memory: 64 * max_line_size },
 }
 
-data Preview { page: ImportGraph, place: Place }
-
 pub fn handle_connection(edit connection: listener.Connection) {
   converse(edit connection) catch Problem(problem) {
     connection.send(Message.error(problem).line())
@@ -31,69 +24,13 @@ pub fn handle_connection(edit connection: listener.Connection) {
 }
 
 fn converse(edit connection: listener.Connection) {
-  var subscribed: Preview? = none
+  var client = Session()
   loop {
-    if edit subscribed is some(preview) { catch_up(edit connection, edit preview) }
-
+    client.catch_up(edit connection)
     connection.mark_idle()  // A shutdown doesn't wait for a connection that is between requests.
-    place = subscribed?.place
-    line = connection.read_line_or(
-      max_line_size,
-      batch_published,
-      () => place is some(current) and current.heard < latest_batch(),
-    ) else continue
-
-    reply: Message = match take protocol.parse(line) {
-      :publish(batch) => :published(Receipt { batch: publish(batch.changed) })
-      :subscribe(subscription) => {
-        preview = subscribe(subscription, place)
-        receipt = Receipt { batch: preview.place.heard }
-        subscribed = preview
-        :subscribed(receipt)
-      }
-    }
-
-    connection.send(reply.line())
-  }
-}
-
-fn latest_batch() -> Int { shared_state.read(Batches, history => history.latest) }
-
-fn publish(take changed: List<Text>) -> Int {
-  batch = Frozen.of(changed)
-  shared_state.change(Batches, (history, tx) => {
-    tx.wake_all(batch_published)
-    history.publish(batch)
-  })
-}
-
-fn subscribe(take subscription: Subscribe, place: Place?) -> Preview {
-  Subscribe { entry, modules, since } = take subscription
-  page = ImportGraph(entry, modules) catch invalid { fail protocol.explain(invalid) }
-  next = place_after_subscribing(place, since, latest_batch())
-    else fail Problem { reason: "since has to be a batch that this connection has been told of" }
-  Preview { page, place: next }
-}
-
-fn catch_up(edit connection: listener.Connection, edit preview: Preview) {
-  for number in preview.place.heard + 1..=latest_batch() {
-    batch = shared_state.read(Batches, history => history.batch(number))
-      else fail Problem { reason: "batch {number} is too old to be remembered" }
-    if notice(preview.page, number, batch.value) is some(message) {
-      connection.send(message.line())
-      connection.mark_idle()
-    }
-
-    preview.place.heard = number
-    if not tasks.yield_now() { fail listener.EndReason.draining }
-  }
-}
-
-fn notice(page: ImportGraph, batch: Int, changed: [Text]) -> Message? {
-  match take plan.decide(page, changed) {
-    :unaffected => none
-    :patch(rerun) => Message.patch(Patch { batch, rerun })
-    :reload(path) => Message.reload(Reload { batch, path })
+    line = connection.read_line_or(max_line_size, batch_published, () => client.is_behind())
+      else continue
+    connection.send(client.answer(protocol.parse(line)).line())
   }
 }
 
