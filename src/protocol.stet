@@ -43,4 +43,13 @@ pub fn explain(invalid: InvalidGraph) -> Problem {
   }
 }
 
-pub fn Message.line(self) -> Text { "{json.encode(self)}\n" }
+pub fn Message.line(self) -> Text {
+  claim is_line_of(result, self)
+
+  "{json.encode(self)}\n"
+}
+
+// The bytes are one line of JSON, which reads back as the message.
+pub spec fn is_line_of(line: [u8], message: Message) -> Bool {
+  line.last() == '\n' and json.spells(line[..line.size - 1], message)
+}

@@ -5,7 +5,7 @@ import tasks
 import server/listener { Connection }
 import ./history { Batch, Batches, History, Place, place_after_subscribing }
 import ./imports { ImportGraph }
-import ./plan
+import ./plan { Plan }
 import ./protocol { Message, Patch, Problem, Receipt, Reload, Request, Subscribe }
 
 pub const batch_published = tasks.Notify.new()
@@ -33,6 +33,29 @@ pub fn Session.is_behind(self) -> Bool {
 }
 
 pub fn Session.catch_up(edit self, edit connection: Connection) {
+  // It takes the batches after the preview's place one by one, and goes on from none that failed.
+  claim before tell(_, page, number) {
+    old @preview is some(before)
+      and identical(page, before.page)
+      and number == before.place.heard + 1 + tell.calls.size
+      and tell never failed
+  }
+
+  // The place moves past just those, and gets to the batch that was the latest.
+  claim if succeeds {
+    match old @preview {
+      none => @preview is none
+      some(before) => @preview is some(after)
+        and identical(after.page, before.page)
+        and after.place.joined == before.place.joined
+        and after.place.heard == before.place.heard + tell.calls.size
+        and tell never failed
+        and any latest_batch returned latest { after.place.heard >= latest }
+    }
+  }
+
+  claim never uses Connection.send except [tell]
+
   edit preview = @preview else return
   for number in preview.place.heard + 1..=latest_batch() {
     tell(edit connection, preview.page, number)
@@ -60,6 +83,26 @@ fn subscribe(take subscription: Subscribe, place: Place?) -> Preview {
 }
 
 fn tell(edit connection: Connection, page: ImportGraph, number: Int) {
+  // The decision is about this page, and the files that the history has under this number.
+  claim before plan.decide(decided_for, changed) {
+    identical(decided_for, page)
+      and last History.batch(_, asked) returned some(batch)
+      and asked == number
+      and changed == batch.value
+  }
+
+  // What's sent is that decision, with that number.
+  claim before Connection.send(_, line) {
+    last plan.decide returned decided and is_notice(line, number, decided)
+  }
+
+  // It's sent once, unless the preview isn't affected.
+  claim if succeeds {
+    last plan.decide returned decided
+      and Connection.send.calls.size == (if decided is :unaffected { 0 } else { 1 })
+      and Connection.send never failed
+  }
+
   batch = shared_state.read(Batches, history => history.batch(number))
     else fail Problem { reason: "batch {number} is too old to be remembered" }
   if notice(page, number, batch.value) is some(message) {
@@ -73,5 +116,15 @@ fn notice(page: ImportGraph, batch: Int, changed: [Text]) -> Message? {
     :unaffected => none
     :patch(rerun) => Message.patch(Patch { batch, rerun })
     :reload(path) => Message.reload(Reload { batch, path })
+  }
+}
+
+spec fn is_notice(line: [u8], batch: Int, decided: Plan) -> Bool {
+  any message: Message {
+    protocol.is_line_of(line, message) and match decided {
+      :unaffected => false
+      :patch(rerun) => message is :patch(sent) and sent.batch == batch and sent.rerun == rerun
+      :reload(path) => message is :reload(sent) and sent.batch == batch and sent.path == path
+    }
   }
 }
