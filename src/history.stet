@@ -19,6 +19,9 @@ pub type History {
   oldest: Int = 1,
   pub readonly latest: Int = 0,
 }
+  // No batch is missing between the oldest and the latest.
+  claim @oldest <= @latest + 1
+  claim every number: Int { @batches.has(number) == (@oldest <= number <= @latest) }
 
 fn History.visit_tables(edit self, edit visitor: Visitor) { @batches.visit(edit visitor) }
 
@@ -47,6 +50,9 @@ pub fn History.publish(edit self, take batch: Batch) -> Int {
         or identical(@batches.get(number), (old self).batches.get(number))
     }
 
+    invariant @oldest <= @latest + 1
+    invariant every number: Int { @batches.has(number) == (@oldest <= number <= @latest) }
+
     @size -= size_of(@batches.at(@oldest))
     @batches.remove(@oldest)
     @oldest += 1
@@ -71,6 +77,19 @@ pub fn place_after_subscribing(place: Place?, since: Int?, latest: Int) -> Place
   claim if place is some(before) and result is some(after) { after.heard <= before.heard }
   claim if since is some(number) and result is some(after) { after.heard == number }
   claim if since is none { result is not none }
+
+  // A preview joins at the latest batch, and only once.
+  claim if result is some(after) {
+    match place {
+      none => after.joined == latest and after.heard == latest
+      some(before) => after.joined == before.joined
+        and if since is none { after.heard == before.heard }
+    }
+  }
+
+  claim if since is some(number) {
+    (result is not none) == (place is some(before) and before.joined <= number <= before.heard)
+  }
 
   wanted = since else return place else Place { joined: latest, heard: latest }
   current = try place

@@ -31,6 +31,10 @@ pub data Problem { reason: Text }
 
 // An unknown member is refused, since a misspelled one would otherwise change nothing, silently.
 pub fn parse(line: [u8]) -> Request fails Problem {
+  claim every request: Request {
+    if json.spells(line, request) { succeeds and result == request }
+  }
+
   json.decode_strict<Request>(line) catch e { fail Problem { reason: e.public_message() } }
 }
 

@@ -17,6 +17,30 @@ data Preview { page: ImportGraph, place: Place }
 pub fn Session.new() -> Session { Session {} }
 
 pub fn Session.answer(edit self, take request: Request) -> Message {
+  // A batch goes into the history as it came, and the receipt has its number.
+  claim before History.publish(_, batch) {
+    old request is :publish(asked) and batch.value == asked.changed
+  }
+
+  claim if old request is :publish(_) {
+    succeeds
+      and identical(self, old self)
+      and result is :published(receipt)
+      and last History.publish returned number
+      and receipt.batch == number
+  }
+
+  // A subscription replaces the graph. Its receipt has the preview's place.
+  claim if succeeds and old request is :subscribe(asked) {
+    @preview is some(preview)
+      and preview.page.modules == asked.modules
+      and preview.page.modules[preview.page.entry].name == asked.entry
+      and (result is :subscribed(receipt) and receipt.batch == preview.place.heard)
+      and any latest_batch returned latest {
+        place_after_subscribing(old @preview?.place, asked.since, latest) == preview.place
+      }
+  }
+
   match take request {
     :publish(batch) => :published(Receipt { batch: publish(batch.changed) })
     :subscribe(subscription) => {
@@ -29,6 +53,11 @@ pub fn Session.answer(edit self, take request: Request) -> Message {
 }
 
 pub fn Session.is_behind(self) -> Bool {
+  claim match @preview {
+    none => not result
+    some(preview) => last latest_batch returned latest and result == (preview.place.heard < latest)
+  }
+
   @preview is some(preview) and preview.place.heard < latest_batch()
 }
 

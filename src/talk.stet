@@ -2,7 +2,7 @@
 // holds up nobody else.
 import net
 import tasks
-import server/listener
+import server/listener { Connection }
 import ./protocol { Message, Problem, max_line_size }
 import ./session { Session, batch_published }
 
@@ -17,21 +17,47 @@ pub const options: listener.Options = listener.Options {
   limits: tasks.Limits { cpu: :per_slice(10s), memory: 64 * max_line_size },
 }
 
-pub fn handle_connection(edit connection: listener.Connection) {
+pub fn handle_connection(edit connection: Connection) {
   converse(edit connection) catch Problem(problem) {
     connection.send(Message.error(problem).line())
   }
 }
 
-fn converse(edit connection: listener.Connection) {
+fn converse(edit connection: Connection) {
+  // There's one session, and it catches up before each wait. If it can't, the connection ends.
+  claim Session.new.calls.size <= 1
+  claim before Connection.read_line_or {
+    Session.catch_up.calls.size == Connection.read_line_or.calls.size + 1
+      and Session.catch_up never failed
+  }
+
+  claim never uses Connection.send except [Session.catch_up, reply]
+
   var client = Session()
   loop {
     client.catch_up(edit connection)
     connection.mark_idle()  // A shutdown doesn't wait for a connection that is between requests.
     line = connection.read_line_or(max_line_size, batch_published, () => client.is_behind())
       else continue
-    connection.send(client.answer(protocol.parse(line)).line())
+    reply(edit connection, edit client, line)
   }
+}
+
+fn reply(edit connection: Connection, edit client: Session, line: [u8]) {
+  // The session is given the request that was read, and its answer is sent, once.
+  claim before Session.answer(_, request) {
+    last protocol.parse(_) returned parsed and request == parsed
+  }
+
+  claim before Connection.send(_, sent) {
+    last Session.answer returned answer and protocol.is_line_of(sent, answer)
+  }
+
+  claim if succeeds {
+    Session.answer.calls.size == 1 and Connection.send.calls.size == 1
+  }
+
+  connection.send(client.answer(protocol.parse(line)).line())
 }
 
 // The listener calls this whenever a connection ends, unless handle_connection returned normally.
