@@ -42,6 +42,7 @@ pub spec fn is_ranking(edges: [List<Int>], ranks: [Int]) -> Bool {
 pub fn rank(edges: [List<Int>]) -> List<Int> {
   proved require is_graph(edges)
   claim is_ranking(edges, result)
+  claim never panics
 
   var search = Search {
     marks: List.filled(edges.size, Mark.unseen),
@@ -55,6 +56,7 @@ pub fn rank(edges: [List<Int>]) -> List<Int> {
 
     if search.marks[root] is :unseen { search.enter(edges, root) }
     while not search.open.is_empty() {
+      decreases (search.edges_left.sum(), search.open.size + search.path.size)
       invariant search.is_sound(edges)
       invariant every node in 0..=root { search.marks[node] is not :unseen }
 
@@ -84,6 +86,8 @@ fn Search.last_start(self) -> Int { @starts[@starts.size - 1] }
 fn Search.advance(edit self, edges: [List<Int>]) {
   proved require is_graph(edges) and @is_sound(edges) and @open.size > 0
   claim @is_sound(edges) and forgets_none(old @marks, @marks)
+  claim (@edges_left.sum(), @open.size + @path.size)
+    < (old @edges_left.sum(), old @open.size + old @path.size)
 
   if @path.last() is some(at) and at >= @last_start() {
     if @edges_left[@open[at]] == 0 { _ = @path.pop() } else { @follow_edge(edges, at) }
@@ -161,6 +165,7 @@ fn Search.close_group(edit self, edges: [List<Int>]) {
   spec before = self
   for at in start..@open.size {
     invariant @has_ranked(before, start, at)
+    invariant @ranked_count() == before.ranked_count() + at - start
 
     @marks[@open[at]] = :ranked
     @ranks[@open[at]] = @next_rank

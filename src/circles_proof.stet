@@ -14,11 +14,14 @@ spec fn is_rising(positions: [Int], limit: Int) -> Bool {
   }
 }
 
+spec fn Search.ranked_count(self) -> Int { @marks.count(mark => mark is :ranked) }
+
 // The lists agree with each other.
 spec fn Search.has_shape(self, edges: [List<Int>]) -> Bool {
   @marks.size == edges.size
     and @edges_left.size == edges.size
     and @ranks.size == edges.size
+    and @next_rank <= @ranked_count()
     and is_rising(@starts, @open.size)
     and is_rising(@path, @open.size)
     and (if @open.size > 0 { @starts.size > 0 and @starts[0] == 0 })

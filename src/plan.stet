@@ -10,6 +10,10 @@ import ./rules
 pub type Plan = unaffected | patch(List<Text>) | reload(List<Text>)
 
 pub fn decide(page: ImportGraph, changed: [Text]) -> Plan {
+  // There's always a decision, whatever circles the imports form.
+  claim never panics
+  claim terminates
+
   // A preview hears nothing if it never loaded a changed file, and only then.
   claim (result is :unaffected) == not any name in changed { rules.is_loaded(page, name) }
 
@@ -113,12 +117,14 @@ fn climb(page: ImportGraph, changed: [Int]) -> List<Step> {
 
   var at = 0
   while at < steps.size {
+    decreases page.modules.size - at
     invariant is_justified(page, changed, steps) and rules.has_no_repeats(modules_in(steps))
     invariant every other: Int { seen.has(other) == modules_in(steps).has(other) }
     invariant every other in changed { seen.has(other) }
     invariant 0 <= at and has_importers(page, modules_in(steps), at)
     invariant is_nearest_first(page, changed, steps) and every step in steps { origin(step) <= at }
 
+    proof pigeonhole_in_range(modules_in(steps), module => module, 0, page.modules.size)
     module = steps[at].module
     if not page.modules[module].accepts {
       for done, importer in page.importers[module] {
@@ -169,6 +175,7 @@ fn dead_end(page: ImportGraph, steps: [Step]) -> Int? {
 }
 
 fn path_to(steps: [Step], end: Int) -> List<Int> {
+  proved require 0 <= end < steps.size
   proved require every at, step in steps {
     if step.from is some(from) { 0 <= from < at }
   }
@@ -180,6 +187,7 @@ fn path_to(steps: [Step], end: Int) -> List<Int> {
 
   var path: List<Int> = [steps[end].module], at = end
   while steps[at].from is some(from) {
+    decreases at
     invariant path.size + depth(steps, at) == depth(steps, end) + 1
     invariant path[0] == steps[end].module and path[path.size - 1] == steps[at].module
     invariant every next in 1..path.size { is_step(steps, path[next], path[next - 1]) }
@@ -192,5 +200,7 @@ fn path_to(steps: [Step], end: Int) -> List<Int> {
 }
 
 fn names_of(page: ImportGraph, modules: [Int]) -> List<Text> {
+  proved require every module in modules { 0 <= module < page.modules.size }
+
   modules.map(module => page.modules[module].name)
 }
