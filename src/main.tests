@@ -247,3 +247,66 @@ test "a shutdown tells an idle client, and doesn't wait for it" {
     expect receive("preview") == [error("the broker is shutting down")]
   })
 }
+
+test "a client that stalls within a line has 60 seconds" {
+  with_broker(() => {
+    expect exchange("slow", `{"type":"publish",`).is_empty()
+    wait(58s)
+    expect send("slow", `"changed":[]}`) == [published(1)]
+
+    expect exchange("slow", `{"type":"publish",`).is_empty()
+    wait(60s)
+    expect receive("slow") == [error("the rest of the line didn't arrive")]
+  })
+}
+
+test "a preview that's stuck for under 60 seconds misses nothing, and one that's stuck longer is cut off" {
+  with_broker(() => {
+    long_name = "x".repeat(40_000)
+    for preview in ["back", "late"] {
+      _ = subscribe(preview, "main > {long_name}; {long_name}* > util; util")
+    }
+
+    for _ in 0..5 { _ = publish(["util"]) }
+    wait(57s)
+    expect receive("back") == List.filled_by(5, i => patch(i + 1, ["util", long_name]))
+    wait(6s)
+    expect write_bytes("late", "", 1s).is_closed()
+  })
+}
+
+test "a batch is remembered until the history is nearly 64 MiB" {
+  with_broker(() => {
+    _ = subscribe("preview", "main")
+    _ = publish(["app"])
+    expect publish(List.filled(63 << 14, "")) == [published(2)]  // A name counts as 64 bytes.
+
+    line = subscription("main > app; app*", since: 0)
+    expect send("preview", line) == [subscribed(0), patch(1, ["app"])]
+  })
+}
+
+test "a burst of batches is neither merged nor reordered" {
+  with_broker(() => {
+    _ = subscribe("preview", "main > app; app*")
+    burst =
+      `{"type":"publish","changed":["app"]}` + "\n" + `{"type":"publish","changed":["main"]}` + "\n"
+    expect exchange("watcher", burst.repeat(100)) == List.filled_by(200, i => published(i + 1))
+    expect receive("preview") == List.filled_by(200, i => if i % 2 == 0 {
+      patch(i + 1, ["app"])
+    } else {
+      reload(i + 1, ["main"])
+    })
+  })
+}
+
+test "a refusal comes after the replies that were due, and nothing after it is done" {
+  with_broker(() => {
+    save = `{"type":"publish","changed":["main"]}`
+    reply = write_bytes("preview", "{subscription("main*")}\n{save}\nhello\n{save}\n", 1s)
+    refusal = error("must be JSON, but has a syntax error at byte 0")
+    expect reply.bytes() == "{subscribed(0)}\n{published(1)}\n{patch(1, ["main"])}\n{refusal}\n"
+    expect reply.is_closed()
+    expect publish([]) == [published(2)]
+  })
+}

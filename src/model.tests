@@ -73,7 +73,10 @@ fn World.check(self) {
   loaded = @changed.filter(name => @module(name) is not none)
   paths = loaded.flat_map(name => @paths_up([name], stops: true))
   forcing = paths.filter(path => @is_dead_end(path[path.size - 1]))
-  match plan.decide(ImportGraph(entry, @modules), @changed) {
+  page = ImportGraph(entry, @modules)
+  expect @load_order().map(name => page.load_positions[page.numbers[name]])
+    == List.filled_by(@modules.size, at => at)
+  match plan.decide(page, @changed) {
     :unaffected => expect loaded.is_empty()
     :reload(path) => {
       expect forcing.has(path)
