@@ -310,3 +310,74 @@ test "a refusal comes after the replies that were due, and nothing after it is d
     expect publish([]) == [published(2)]
   })
 }
+
+type Tab = left | right
+type Page = shop | admin | blog
+type File = price | post | other
+type Back = Int where 0 <= it <= 3
+
+// A preview only reads when it's told to, so its notices may pile up in between.
+type Action = save(File) | load(Tab, Page) | load_since(Tab, Page, Back) | read(Tab) | leave(Tab)
+type Actions = List<Action> where it.size <= 24
+
+table sketch_of(page: Page) -> Str {
+  :shop  => "main > cart; cart* > price; price"
+  :admin => "main > price post; price; post*"
+  :blog  => "main* > post price; post"
+}
+
+fn notices(page: Page, file: File, batch: Int) -> List<Text> {
+  match (page, file) {
+    (:shop, :price) => [patch(batch, ["price", "cart"])]
+    (:admin, :price) => [reload(batch, ["price", "main"])]
+    (:admin, :post) => [patch(batch, ["post"])]
+    (:blog, :post) => [patch(batch, ["post", "main"])]
+    else => []
+  }
+}
+
+data ModelTab { page: Page? = none, joined: Int = 0, unread: List<Text> = [] }
+
+// Subscribes both the real preview and its model.
+fn ModelTab.load(edit self, tab: Tab, page: Page, since: Int?, saves: [File]) {
+  var expected = replace(edit @unread, [])
+  if since is some(batch) and (@page is none or batch < @joined) {
+    expected.push(error("since has to be a batch that this connection has been told of"))
+    @page = none
+  } else {
+    if @page is none { @joined = saves.size }
+    @page = page
+    heard = since else saves.size
+    expected.push(subscribed(heard))
+    for at in heard..saves.size { expected.append(notices(page, saves[at], at + 1)) }
+  }
+
+  expect send(tab.name, subscription(sketch_of(page), since)) == expected
+  if @page is none { close(tab.name) }
+}
+
+test "previews hear what a plain list of the saves says they should" (actions: Actions) {
+  with_broker(() => {
+    var saves = List<File>(), tabs = [ModelTab {}, ModelTab {}]
+    for action in actions {
+      match action {
+        :save(file) => {
+          saves.push(file)
+          expect publish([file.name]) == [published(saves.size)]
+          for edit model in tabs {
+            if model.page is some(page) { model.unread.append(notices(page, file, saves.size)) }
+          }
+        }
+        :load(tab, page) => tabs[Int(tab)].load(tab, page, none, saves)
+        :load_since(tab, page, back) => tabs[Int(tab)].load(tab, page, saves.size - back, saves)
+        :read(tab) => expect receive(tab.name) == replace(edit tabs[Int(tab)].unread, [])
+        :leave(tab) => if tabs[Int(tab)].page is not none {
+          close(tab.name)
+          tabs[Int(tab)] = ModelTab {}
+        }
+      }
+    }
+
+    for tab in Tab.all { expect receive(tab.name) == tabs[Int(tab)].unread }
+  })
+}
