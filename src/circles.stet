@@ -58,7 +58,6 @@ pub fn rank(edges: [List<Int>]) -> List<Int> {
     while not search.open.is_empty() {
       decreases (search.edges_left.sum(), search.open.size + search.path.size)
       invariant search.is_sound(edges)
-      invariant every node in 0..=root { search.marks[node] is not :unseen }
 
       search.advance(edges)
     }
@@ -104,7 +103,6 @@ fn Search.follow_edge(edit self, edges: [List<Int>], at: Int) {
   node = @open[at]
   target = edges[node][edges[node].size - @edges_left[node]]
   prove every other in @open { leads_to(edges, other, target) } by {
-    prove leads_to(edges, other, node)
     leads_along_edge(edges, node, target)
     leads_on(edges, other, node, target)
   }

@@ -50,9 +50,6 @@ pub fn History.publish(edit self, take batch: Batch) -> Int {
         or identical(@batches.get(number), (old self).batches.get(number))
     }
 
-    invariant @oldest <= @latest + 1
-    invariant every number: Int { @batches.has(number) == (@oldest <= number <= @latest) }
-
     @size -= size_of(@batches.at(@oldest))
     @batches.remove(@oldest)
     @oldest += 1

@@ -87,8 +87,6 @@ pub fn ImportGraph.new(entry_name: Str, take modules: List<Module>) -> ImportGra
   numbers = number_by_name(modules)
   entry = numbers.get(entry_name) else fail InvalidGraph.entry_not_loaded(entry_name)
   imports = modules.map(module => loaded_among(module.imports, numbers))
-  prove are_imports(imports, modules)
-
   importers = find_importers(imports)
   under_acceptors = find_under_acceptors(modules, imports)
   load_positions = find_load_positions(entry, imports)

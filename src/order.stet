@@ -15,8 +15,6 @@ pub fn rerun_order(page: ImportGraph, stale: [Int]) -> List<Text> {
 
   // A node's number is its position in `modules`.
   modules = stale.sorted_by(module => page.load_positions[module])
-  prove rules.has_no_repeats(modules)
-  prove every module in modules { 0 <= module < page.modules.size }
   edges = imports_among(page, modules)
   outer = circles.rank(edges)
   needed = without_acceptors(page, modules, edges)

@@ -80,10 +80,6 @@ proof fn route_is_chain(
     }
   } by {
     chain = rules.Chain { names: route.nodes.map(node => page.modules[modules[node]].name) }
-    prove every at in 1..route.nodes.size {
-      rules.is_importer(page, chain.names[at - 1], chain.names[at]) and among.has(chain.names[at])
-    }
-
     chain_leads(page, among, chain, name_of(page, modules, from), name_of(page, modules, to))
   }
 }
@@ -239,11 +235,6 @@ proof fn circles_stay_as_loaded(
   claim rules.has_circles_as_loaded(page, rerun)
 
   plain = rules.not_accepting(page, rerun)
-  prove every name in plain {
-    not rules.accepts(page, name)
-      and any node in 0..modules.size { name == name_of(page, modules, node) }
-  }
-
   prove every at, later in rerun {
     every before in 0..at {
       if rules.leads_to(page, plain, rerun[before], later)
@@ -254,6 +245,8 @@ proof fn circles_stay_as_loaded(
   } by {
     chain_descends(page, modules, edges, false, outer, plain, order[before], order[at])
     chain_descends(page, modules, needed, true, inner, plain, order[before], order[at])
+
+    // So both ranks tie, and the nodes' numbers decide.
     prove order[before] < order[at]
   }
 }

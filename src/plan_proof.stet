@@ -242,7 +242,6 @@ proof fn climb_keeps_up(
       prove every at, step in steps {
         if page.numbers.get(path[end]) == step.module { depth(steps, at) <= end }
       } by {
-        prove origin(step) <= below
         if step.from is some(from) { depth_rises(page, loaded, steps, from, below) }
       }
     }
