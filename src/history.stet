@@ -61,7 +61,11 @@ pub fn History.publish(edit self, take batch: Batch) -> Int {
 }
 
 // Returns none if the batch has been forgotten, or hasn't been published yet.
-pub fn History.batch(self, number: Int) -> Batch? { @batches.get(number) }
+pub fn History.batch(self, number: Int) -> Batch? {
+  claim identical(result, @batches.get(number))
+
+  @batches.get(number)
+}
 
 // A preview first subscribed after the batch `joined`, and has been told all that concerns it up to
 // the batch `heard`.

@@ -13,7 +13,8 @@ pub fn rerun_order(page: ImportGraph, stale: [Int]) -> List<Text> {
   claim rules.has_no_repeats(result) and rules.has_names_of(page, result, stale)
   claim rules.has_imports_first(page, result) and rules.has_circles_as_loaded(page, result)
 
-  // A node's number is its position in `modules`.
+  // A node's number is its position in `modules`. The outer circles are those of all the imports,
+  // and the inner ones are what's left of them once they're broken at their accepting modules.
   modules = stale.sorted_by(module => page.load_positions[module])
   edges = imports_among(page, modules)
   outer = circles.rank(edges)

@@ -41,7 +41,7 @@ spec fn name_of(page: ImportGraph, modules: [Int], node: Int) -> Str {
   }
 }
 
-// The list has the name of each node that an edge may lead to, and no other.
+// Of the nodes' names, the list has just those that an edge may lead to.
 spec fn has_targets(
   page: ImportGraph,
   modules: [Int],
@@ -162,6 +162,7 @@ proof fn prefix_descends(
   }
 }
 
+// How the lists in `rerun_order` relate to each other.
 spec fn is_worked_out(
   page: ImportGraph,
   modules: [Int],

@@ -3,8 +3,8 @@
 import shared_state
 import tasks
 import server/listener { Connection }
-import ./history { Batch, Batches, History, Place, place_after_subscribing }
-import ./imports { ImportGraph }
+import ./history { Batches, History, Place, place_after_subscribing }
+import ./imports { ImportGraph, has_distinct_names }
 import ./plan { Plan }
 import ./protocol { Message, Patch, Problem, Receipt, Reload, Request, Subscribe }
 
@@ -28,6 +28,16 @@ pub fn Session.answer(edit self, take request: Request) -> Message {
       and result is :published(receipt)
       and last History.publish returned number
       and receipt.batch == number
+  }
+
+  // A subscription is refused for its graph or its `since`, and for nothing else.
+  claim if old request is :subscribe(asked) {
+    succeeds
+      == (has_distinct_names(asked.modules)
+        and (any module in asked.modules { module.name == asked.entry })
+        and if asked.since is some(since) {
+          old @preview is some(before) and before.place.joined <= since <= before.place.heard
+        })
   }
 
   // A subscription replaces the graph. Its receipt has the preview's place.
