@@ -31,6 +31,8 @@
 - A preview gets at most one notice for a batch with each subscription, and batches aren't merged.
 - After a patch or a reload, the broker goes on using the same graph until the preview subscribes
   again.
+- For the order of a circle, modules that the entry point doesn't lead to count as loaded after the
+  rest, starting from each in the order of the subscription.
 - A reload gives a shortest path to the entry point, if the change reaches it.
 - An empty batch gets a number. One connection may both subscribe and publish.
 - The broker remembers about 64 MiB of batches. A preview that needs an older one gets an error.

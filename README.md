@@ -61,22 +61,50 @@ that loading began. The broker looks at the later batches again with the new gra
 be repeated. A preview whose connection ends should reload.
 
 ## What's proved, and what's tested
-These are proved of the decision for a preview, for every graph and every batch (src/plan.stet):
-- It hears nothing if it never loaded a changed file, and only then.
-- If any import path reaches the entry point without an accepting module, it reloads.
-- It reloads only if there's such a path, or one to a module with no accepting module anywhere above
-  it. The path that it's given is one of those.
+**The decision.** These are proved for every graph and every batch (src/plan.stet, in the terms of
+src/rules.stet):
+- A preview hears nothing if it never loaded a changed file, and only then.
+- It reloads if an import path with no accepting module reaches the entry point, or reaches a module
+  with no accepting one anywhere above it, and only then.
+- A reload names one of those paths. If any reaches the entry point, it names a shortest that does.
 - A patch has every changed module that's loaded, and every importer up to the nearest accepting
   modules. It has nothing else, and each module appears once.
+- A module reruns before one that it imports only if they're on a circle within the patch. Even then
+  the import is one that accepts, unless they're on a circle where nothing does.
+- A circle where nothing accepts reruns in the order that the broker worked out for the page's load.
+  Working out that order is only tested.
+- Deciding always ends, and never panics. That leaves out running out of memory or time.
 
-It's also proved that the importers it goes by are those in the subscription, that a published batch
-keeps its number and its files until it's forgotten, and that subscribing again never moves a
-preview past a batch. The proofs are about calls that return: that none panics or loops forever is
-only tested.
+It's also proved that the graph has just the modules and imports of the subscription.
 
-These are only tested:
-- The order of a patch, and that a preview does reload for a module with no accepting one above it.
-  A model that tries every path checks all pages of three modules, and random larger ones.
-- Reading and writing the messages, and delivering each decision in order to the right preview. The
-  tests include clients that act at once, stall or leave.
+**The delivery.** These are proved of each connection (src/session.stet, src/talk.stet and
+src/history.stet):
+- Before it waits for a request, the broker goes through the batches after the preview's place, in
+  order and skipping none. If one has been forgotten or a send fails, it goes no further.
+- For each, it sends one line of JSON with that batch's number and the decision for that batch's
+  files, or nothing if the preview isn't affected.
+- A published batch keeps its files and the number on its receipt until it's forgotten, and the
+  oldest are forgotten first.
+- A subscription is accepted unless it lists a module twice, lacks its entry point or has a `since`
+  that's out of range. A new preview's place is the latest batch. Subscribing again keeps that place
+  or goes back to `since`, and the receipt says where it is.
+
+These proofs stop where a line is handed to the connection, and where the shared history is read and
+changed. They don't say that a connection's task ever gets to run, or that it doesn't panic outside
+the decision. All the proofs take the claims of Stet's own libraries as given, such as those of its
+sorts and its JSON.
+
+**Only tested:**
+- The order in which a page loaded. A model that loads as a browser does, and tries every path,
+  checks that and each decision on all pages of three modules, and on random larger ones.
+- That a save wakes each preview, which then reads the right number for the latest batch, and that a
+  stuck preview holds up nobody else. The tests include clients that act at once, stall or leave,
+  and random sessions that are checked against a plain list of the saves.
+- The names in the JSON, reading what clients write by hand, and sending an error and closing the
+  connection after a refusal.
+- The 60-second limits, how much history is kept, and shutting down.
 - The largest messages, such as a circle of 220,000 modules, through the built program.
+
+**Checked at run time:** a line's size, and each connection's memory and processor time. A
+connection that goes over one of those, or panics, is closed, and the others carry on. Of those, only
+the line's limit is tested.
