@@ -106,5 +106,5 @@ sorts and its JSON.
 - The largest messages, such as a circle of 220,000 modules, through the built program.
 
 **Checked at run time:** a line's size, and each connection's memory and processor time. A
-connection that goes over one of those, or panics, is closed, and the others carry on. Of those, only
-the line's limit is tested.
+connection that goes over one of those, or panics, is closed, and the others carry on. Of all that,
+only the line's limit is tested.

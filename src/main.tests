@@ -260,7 +260,7 @@ test "a client that stalls within a line has 60 seconds" {
   })
 }
 
-test "a preview that's stuck for under 60 seconds misses nothing, and one that's stuck longer is cut off" {
+test "a preview may be stuck for 60 seconds and miss nothing, but no longer" {
   with_broker(() => {
     long_name = "x".repeat(40_000)
     for preview in ["back", "late"] {
