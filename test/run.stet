@@ -4,6 +4,7 @@ import exec
 import json { Json }
 import net
 import settings
+import tasks
 import unix
 
 const max_line_size = 8 << 20
@@ -20,7 +21,8 @@ fn Client.send(self, line: Str) { @socket.add("{line}\n".bytes) }
 fn Client.receive(edit self) -> Text {
   var end = @unread.find_or_end('\n')
   while end == @unread.size {
-    @unread.extend(@socket.next() else panic("the broker hung up"))
+    received = tasks.limit_waits(60s, () => @socket.next())
+    @unread.extend(received else panic("the broker hung up"))
     end += @unread[end..].find_or_end('\n')
   }
 
@@ -133,6 +135,16 @@ fn check_line_limit(port: net.Port) {
   watcher.expect_line(`{"type":"error","reason":"a line can have at most 8388608 bytes"}`)
 }
 
+// A script may send its saves and exit. The broker's receipts then can't be delivered.
+fn check_hasty_watcher(port: net.Port) {
+  var preview = Client(port)
+  preview.subscribe([Module { name: "main", accepts: true }])
+  latest = preview.publish([])
+  save = json.object().put("type", "publish").put("changed", ["main"] + numbers(500)).finish()
+  Client(port).send(List.filled(10, save).join("\n"))
+  for batch in latest + 1..=latest + 10 { preview.expect_line(patch(batch, ["main"])) }
+}
+
 fn main() {
   program = Env.get("PROGRAM") else panic("PROGRAM isn't set")
   port = settings.port("PORT") else panic("PORT isn't set")
@@ -146,6 +158,7 @@ fn main() {
   check_longest_lists(port)
   check_long_name(port)
   check_line_limit(port)
+  check_hasty_watcher(port)
 
   // On Windows, :term is a kill.
   stopped = exec.stop(broker, :term, 10s)
