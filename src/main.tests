@@ -1,7 +1,7 @@
 // These tests run the real main on a simulated network and clock.
 import json
 import tasks
-import server/scenarios { checkpoint, close, send_sigterm, wait, write_bytes }
+import server/scenarios { checkpoint, close, send_sigterm, wait, write_bytes, write_bytes_until }
 import ./protocol { Request, Subscribe }
 import ./sketch { modules_of }
 
@@ -18,8 +18,12 @@ fn send(connection: Str, line: Str) -> List<Text> { exchange(connection, "{line}
 
 fn receive(connection: Str) -> List<Text> { exchange(connection, "") }
 
+fn publication(changed: List<Text>) -> Text {
+  `{"type":"publish","changed":` + json.encode(changed) + "}"
+}
+
 fn publish(changed: List<Text>, watcher: Str = "watcher") -> List<Text> {
-  send(watcher, `{"type":"publish","changed":` + json.encode(changed) + "}")
+  send(watcher, publication(changed))
 }
 
 fn subscription(sketch: Str, since: Int? = none) -> Text {
@@ -308,6 +312,45 @@ test "a refusal comes after the replies that were due, and nothing after it is d
     expect reply.bytes() == "{subscribed(0)}\n{published(1)}\n{patch(1, ["main"])}\n{refusal}\n"
     expect reply.is_closed()
     expect publish([]) == [published(2)]
+  })
+}
+
+type Ending = leaves | stays_stuck
+type Tail = nothing | unfinished_line | bad_line
+type Saves = List<Bool> where it.size <= 12  // whether each is large
+
+// The sender is a preview too, with notices so long that the broker soon waits to write to it.
+test "each save that arrives is published once, whatever becomes of its sender" (saves: Saves) {
+  ending = each(Ending.all)
+  tail = each(Tail.all)
+  with_broker(() => {
+    long_name = "x".repeat(40_000)
+    _ = subscribe("sender", "main > {long_name}; {long_name}* > util; util")
+    _ = subscribe("preview", "main > odd even; odd*; even*")
+
+    var text = "", expected = List<Text>()
+    for at, is_large in saves {
+      file: Text = if at % 2 == 0 { "even" } else { "odd" }
+      changed: List<Text> = ["util", file, "x".repeat(if is_large { 5000 } else { 1 })]
+      text.add("{publication(changed)}\n")
+      expected.push(patch(at + 1, [file]))
+    }
+
+    text.add(match tail {
+      :nothing => ""
+      :unfinished_line => publication(["main"])
+      :bad_line => "hello\n{publication(["main"])}\n"
+    })
+
+    _ = write_bytes_until("sender", text, 0s, _ => true)  // This reads nothing.
+    wait(1s)
+    match ending {
+      :leaves => close("sender")
+      :stays_stuck => wait(2m)
+    }
+
+    expect receive("preview") == expected
+    expect publish([]) == [published(saves.size + 1)]
   })
 }
 
