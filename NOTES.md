@@ -35,6 +35,8 @@
   rest, starting from each in the order of the subscription.
 - A reload gives a shortest path to the entry point, if the change reaches it.
 - An empty batch gets a number. One connection may both subscribe and publish.
+- If a client leaves or stays stuck with batches unanswered, those that can still be read are
+  published, up to the first line that's unfinished or isn't a request.
 - The broker remembers about 64 MiB of batches. A preview that needs an older one gets an error.
 - A client may be silent for as long as it likes between lines. It's disconnected if it stalls for
   60 seconds in the middle of one, or reads nothing for that long while the broker waits to write.

@@ -55,6 +55,9 @@ exactly, so use absolute paths if several projects share a broker.
 In a patch, a module comes after those that it imports. A circle of imports is broken at an
 accepting module, or if it has none, runs as it did when the page loaded.
 
+**A watcher should read each receipt before it closes.** If it doesn't, the broker still publishes
+the whole lines that it can read, but the system may discard some, above all from a long burst.
+
 **To miss no save,** a preview subscribes before it loads, with only its entry point, and again
 whenever it has loaded more. It then passes as `since` the last `batch` that it had heard of before
 that loading began. The broker looks at the later batches again with the new graph, so a notice may

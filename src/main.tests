@@ -323,6 +323,10 @@ type Saves = List<Bool> where it.size <= 12  // whether each is large
 test "each save that arrives is published once, whatever becomes of its sender" (saves: Saves) {
   ending = each(Ending.all)
   tail = each(Tail.all)
+
+  // When a client leaves, this network discards what the broker hasn't read, so then it all has to
+  // fit in one read. test/run.stet sends more than that over a real socket.
+  large = if ending is :leaves { 200 } else { 5000 }
   with_broker(() => {
     long_name = "x".repeat(40_000)
     _ = subscribe("sender", "main > {long_name}; {long_name}* > util; util")
@@ -331,7 +335,7 @@ test "each save that arrives is published once, whatever becomes of its sender" 
     var text = "", expected = List<Text>()
     for at, is_large in saves {
       file: Text = if at % 2 == 0 { "even" } else { "odd" }
-      changed: List<Text> = ["util", file, "x".repeat(if is_large { 5000 } else { 1 })]
+      changed: List<Text> = ["util", file, "x".repeat(if is_large { large } else { 1 })]
       text.add("{publication(changed)}\n")
       expected.push(patch(at + 1, [file]))
     }
@@ -351,6 +355,21 @@ test "each save that arrives is published once, whatever becomes of its sender" 
 
     expect receive("preview") == expected
     expect publish([]) == [published(saves.size + 1)]
+  })
+}
+
+test "a stuck client can't stay connected by sending" {
+  with_broker(() => {
+    long_name = "x".repeat(40_000)
+    _ = subscribe("stuck", "main > {long_name}; {long_name}* > util; util")
+    for _ in 0..5 { _ = publish(["util"]) }
+    wait(60s)
+    ends = List.filled_by(6, _ => {
+      wait(500ms)
+      write_bytes_until("stuck", " ", 0s, _ => true).is_closed()
+    })
+
+    expect ends.has(true)
   })
 }
 

@@ -6,6 +6,9 @@ import server/listener { Connection }
 import ./protocol { Message, Problem, max_line_size }
 import ./session { Session, batch_published }
 
+// A socket holds less than this, so only a client that goes on sending is cut short by it.
+const max_unread_size = 8 * max_line_size
+
 pub const options: listener.Options = listener.Options {
   idle_timeout: forever,  // Hours may pass between two saves.
   read_timeout: 60s,
@@ -18,8 +21,18 @@ pub const options: listener.Options = listener.Options {
 }
 
 pub fn handle_connection(edit connection: Connection) {
-  converse(edit connection) catch Problem(problem) {
-    connection.send(Message.error(problem).line())
+  converse(edit connection) catch e {
+    match e {
+      Problem(problem) => connection.send(Message.error(problem).line())
+      listener.EndReason(end) => {
+        if end is :aborted {
+          // A refusal still ends the work, though nobody can be told of it.
+          publish_unanswered(unread_input(connection)) catch Problem(_) {}
+        }
+
+        fail end
+      }
+    }
   }
 }
 
@@ -58,6 +71,31 @@ fn reply(edit connection: Connection, edit client: Session, line: [u8]) {
   }
 
   connection.send(client.answer(protocol.parse(line)).line())
+}
+
+// Once a send has failed, a Connection won't read any more, so this goes to its socket. There's one
+// deadline for all the reads, or a stuck client could stay connected by sending now and then.
+fn unread_input(connection: Connection) -> List<u8> {
+  var input = copy connection.buffered()
+  tasks.limit_waits(1s, () => {
+    while input.size < max_unread_size {
+      if Net.read(connection.socket, edit input, max_line_size) is not :ok(_) { break }
+    }
+  })
+
+  input
+}
+
+// A client can't be answered any more, but the previews still need the saves that it had sent.
+fn publish_unanswered(input: [u8]) {
+  var client = Session()
+  end = input.find_last('\n') else return
+  for line in input[..end].split('\n') {
+    if (line.strip_suffix("\r") else line).size > max_line_size { return }
+    request = protocol.parse(line)
+    if request is :publish(_) { _ = client.answer(request) }
+    if not tasks.yield_now() { return }
+  }
 }
 
 // The listener calls this whenever a connection ends, unless handle_connection returned normally.
