@@ -145,20 +145,48 @@ fn check_hasty_watcher(port: net.Port) {
   for batch in latest + 1..=latest + 10 { preview.expect_line(patch(batch, ["main"])) }
 }
 
+// A watcher says nothing until the first save, and mustn't lose its place to a newcomer for that.
+fn check_full_broker(port: net.Port) {
+  var watcher = Client(port), previews = List<Client>()
+  _ = tasks.sleep(6s)  // By default, a full listener evicts a client that's been silent for 5 s.
+  for _ in 0..3 {
+    var preview = Client(port)
+    preview.subscribe([Module { name: "main", accepts: true }])
+    previews.push(preview)
+  }
+
+  var newcomer = Client(port)
+  newcomer.send(`{"type":"publish","changed":[]}`)
+  newcomer.expect_line(`{"type":"error","reason":"the broker is full"}`)
+  batch = watcher.publish(["main"])
+  for edit preview in previews { preview.expect_line(patch(batch, ["main"])) }
+}
+
 fn main() {
-  program = Env.get("PROGRAM") else panic("PROGRAM isn't set")
   port = settings.port("PORT") else panic("PORT isn't set")
+  with_broker(port, [], () => {
+    check_many_previews(port)
+    check_deepest_graph(port)
+    check_longest_lists(port)
+    check_long_name(port)
+    check_line_limit(port)
+    check_hasty_watcher(port)
+  })
+
+  // This leaves room for four connections.
+  with_broker(port, [exec.EnvVar { name: "STET_MEMORY", value: "64M" }], () => {
+    check_full_broker(port)
+  })
+}
+
+fn with_broker<E>(port: net.Port, variables: List<exec.EnvVar>, checks: fn() fails E) {
+  program = Env.get("PROGRAM") else panic("PROGRAM isn't set")
   command = exec.any_program(program, ["--port", "{port}"])
-  :started(broker) = exec.start(command, exec.Start { output: :pipe, error: :inherit })
-    else panic("the broker didn't start")
+  start = exec.Start { output: :pipe, error: :inherit, settings: variables }
+  :started(broker) = exec.start(command, start) else panic("the broker didn't start")
   if Exec.stream(broker, :output)?.next() is none { panic("the broker didn't start") }
 
-  check_many_previews(port)
-  check_deepest_graph(port)
-  check_longest_lists(port)
-  check_long_name(port)
-  check_line_limit(port)
-  check_hasty_watcher(port)
+  checks()
 
   // On Windows, :term is a kill.
   stopped = exec.stop(broker, :term, 10s)
