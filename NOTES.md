@@ -40,3 +40,5 @@
 - The broker remembers about 64 MiB of batches. A preview that needs an older one gets an error.
 - A client may be silent for as long as it likes between lines. It's disconnected if it stalls for
   60 seconds in the middle of one, or reads nothing for that long while the broker waits to write.
+- A full broker refuses the newcomer. It has room for a connection for each 16 MiB of its memory
+  limit, if there are file descriptors enough.

@@ -13,6 +13,7 @@ pub const options: listener.Options = listener.Options {
   idle_timeout: forever,  // Hours may pass between two saves.
   read_timeout: 60s,
   shutdown_timeout: 4s,
+  evict_when_full: :never,  // A watcher says nothing until the first save.
   files_per_connection: 0,
   memory_per_connection: 8 << 20,  // about the graph of a page with 5,000 modules
 
