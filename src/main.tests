@@ -140,6 +140,24 @@ test "with since, a preview hears of a save that it missed while it loaded a new
   })
 }
 
+// Does what README.md tells a preview to do, while it loads price, and returns its notices.
+fn load_price(saved_before: [File], saved_during: [File]) -> List<Text> {
+  expect subscribe("preview", "main > price") == [subscribed(0)]
+  for file in saved_before { _ = publish([file.name]) }
+
+  since = 0  // the last batch that it has heard of
+  for file in saved_during { _ = publish([file.name]) }
+  replies = send("preview", subscription("main > price; price", since))
+  expect replies[0] == subscribed(since)
+  replies[1..]
+}
+
+test "a preview doesn't reload for a save from before it loaded the file" {
+  with_broker(() => {
+    expect load_price(saved_before: [:price], saved_during: []).is_empty()
+  })
+}
+
 test "since is refused if it can't have come from this connection" {
   with_broker(() => {
     reason = "since has to be a batch that this connection has been told of"
