@@ -158,6 +158,21 @@ test "a preview doesn't reload for a save from before it loaded the file" {
   })
 }
 
+type Files = List<File> where it.size <= 6
+
+test "a preview hears of just the saves during a load" (before: Files, during: Files) {
+  with_broker(() => {
+    var expected = List<Text>()
+    for at, file in during {
+      if file is :price {
+        expected.push(reload(before.size + at + 1, ["price", "main"]))
+      }
+    }
+
+    expect load_price(before, during) == expected
+  })
+}
+
 test "since is refused if it can't have come from this connection" {
   with_broker(() => {
     reason = "since has to be a batch that this connection has been told of"
