@@ -58,10 +58,15 @@ accepting module, or if it has none, runs as it did when the page loaded.
 **A watcher should read each receipt before it closes.** If it doesn't, the broker still publishes
 the whole lines that it can read, but the system may discard some, above all from a long burst.
 
-**To miss no save,** a preview subscribes before it loads, with only its entry point, and again
-whenever it has loaded more. It then passes as `since` the last `batch` that it had heard of before
-that loading began. The broker looks at the later batches again with the new graph, so a notice may
-be repeated. A preview whose connection ends should reload.
+**To miss no save,** a preview subscribes on both sides of each load:
+1. Just before, with what it has so far. At first that's only its entry point.
+2. Afterward, with its new graph, and with the `batch` of the first receipt as `since`.
+
+The broker looks at the later batches again with the new graph, so a notice may be repeated. An
+older `since` misses nothing, but may bring a reload for a save that the preview already has.
+
+Rerunning a patch can change what a module imports or accepts. If it does, subscribe again, with the
+patch's `batch` as `since`. A preview whose connection ends should reload.
 
 ## What's proved, and what's tested
 **The decision.** These are proved for every graph and every batch (src/plan.stet, in the terms of

@@ -145,7 +145,7 @@ fn load_price(saved_before: [File], saved_during: [File]) -> List<Text> {
   expect subscribe("preview", "main > price") == [subscribed(0)]
   for file in saved_before { _ = publish([file.name]) }
 
-  since = 0  // the last batch that it has heard of
+  since = json.parse(subscribe("preview", "main > price")[0]).at("batch").int()
   for file in saved_during { _ = publish([file.name]) }
   replies = send("preview", subscription("main > price; price", since))
   expect replies[0] == subscribed(since)
