@@ -45,6 +45,11 @@ fn converse(edit connection: Connection) {
       and Session.catch_up never failed
   }
 
+  // It waits in no other way. Each line is replied to as it came, and a refusal is the last.
+  claim never uses network.io except [Connection.read_line_or, Session.catch_up, reply]
+  claim after Connection.read_line_or returned some(received) { reply(line: received) called }
+  claim before Connection.read_line_or { reply never failed }
+
   claim never uses Connection.send except [Session.catch_up, reply]
 
   var client = Session()
@@ -60,7 +65,7 @@ fn converse(edit connection: Connection) {
 fn reply(edit connection: Connection, edit client: Session, line: [u8]) {
   // The session is given the request that was read, and its answer is sent, once.
   claim before Session.answer(_, request) {
-    last protocol.parse(_) returned parsed and request == parsed
+    last protocol.parse(given) returned parsed and given == line and request == parsed
   }
 
   claim before Connection.send(_, sent) {
