@@ -1,9 +1,15 @@
 # Notes
 
 ## Open questions
+- **Should a preview say which imports are lazy?** It can't now, so the broker takes each to have
+  run before its importer. If a router lazily imports a page that imports the router, and neither
+  accepts, a patch reruns the page first, against the old router. The page really loaded last. A
+  `lazy_imports` member would mend that, but every preview would have to send it.
 - **What if a change climbs to a module that the entry point doesn't lead to?** SPEC.md names two
   ends for a climb: an accepting module and the entry point. A loaded module may have neither above
   it, as a second script on the page does. Nothing can take its replacement, so the preview reloads.
+  But if an accepting module imports that script, it's rerun like any module, where the entry point
+  would reload. A list of entry points would tell the two apart.
 - **Does a module accept its own replacement, or that of chosen imports?** Its own. It's rerun when
   it or something below it changes, and its importers are left alone. That goes for the entry point
   too.
@@ -25,7 +31,8 @@
 - An import of a module that isn't listed is ignored, as it may be a lazy one that hasn't loaded
   yet.
 - A subscription is refused if it lists a module twice, or doesn't list its entry point.
-- A request with an unknown member is refused. Every refusal closes the connection.
+- A request with an unknown member is refused, and so is a whole batch if one name isn't valid
+  Unicode. Every refusal closes the connection.
 - `since` is refused on a connection's first subscription, and if it's before that subscription's
   batch or after the last one that the broker has dealt with for this preview.
 - A preview gets at most one notice for a batch with each subscription, and batches aren't merged.

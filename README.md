@@ -53,7 +53,8 @@ exactly, so use absolute paths if several projects share a broker.
 | `error` | `reason` | This connection is closing. |
 
 In a patch, a module comes after those that it imports. A circle of imports is broken at an
-accepting module, or if it has none, runs as it did when the page loaded.
+accepting module, or if it has none, runs as it did when the page loaded. The broker works that out
+as if no import were lazy, so a circle with a lazy import may rerun in the wrong order (NOTES.md).
 
 **A watcher should read each receipt before it closes.** If it doesn't, the broker still publishes
 the whole lines that it can read, but the system may discard some, above all from a long burst.
@@ -91,6 +92,7 @@ src/history.stet):
   order and skipping none. If one has been forgotten or a send fails, it goes no further.
 - For each, it sends one line of JSON with that batch's number and the decision for that batch's
   files, or nothing if the preview isn't affected.
+- Each line that the connection hands over is answered as it came, and none after a refusal.
 - A published batch keeps its files and the number on its receipt until it's forgotten, and the
   oldest are forgotten first.
 - A subscription is accepted unless it lists a module twice, lacks its entry point or has a `since`
@@ -103,14 +105,17 @@ the decision. All the proofs take the claims of Stet's own libraries as given, s
 sorts and its JSON.
 
 **Only tested:**
-- The order in which a page loaded. A model that loads as a browser does, and tries every path,
-  checks that and each decision on all pages of three modules, and on random larger ones.
+- The order in which a page loaded. A model that loads as a browser does when no import is lazy, and
+  tries every path, checks that and each decision on all pages of three modules, and on random
+  larger ones.
 - That a save wakes each preview, which then reads the right number for the latest batch, and that a
   stuck preview holds up nobody else. The tests include clients that act at once, stall or leave,
   and random sessions that are checked against a plain list of the saves.
+- That a save becomes just one batch, and is published even if its sender can't be answered.
+- That subscribing on both sides of a load brings just the saves made during it.
 - The names in the JSON, reading what clients write by hand, and sending an error and closing the
   connection after a refusal.
-- The 60-second limits, how much history is kept, and shutting down.
+- The 60-second limits, how much history is kept, a full broker, and shutting down.
 - The largest messages, such as a circle of 220,000 modules, through the built program.
 
 **Checked at run time:** a line's size, and each connection's memory and processor time. A
