@@ -109,6 +109,19 @@ test "one save patches one preview, reloads another and leaves a third alone" {
   })
 }
 
+test "a lazy page reruns after the router that it imports" {
+  with_broker(() => {
+    line = `{"type":"subscribe","entry":"main","modules":[`
+      + `{"name":"main","imports":["app"]},`
+      + `{"name":"app","imports":["router"],"accepts":true},`
+      + `{"name":"router","lazy_imports":["page"]},`
+      + `{"name":"page","imports":["router"]}]}`
+    expect send("preview", line) == [subscribed(0)]
+    _ = publish(["router"])
+    expect receive("preview") == [patch(1, ["router", "page", "app"])]
+  })
+}
+
 test "a preview hears of each batch since it subscribed, in order, and of none before" {
   with_broker(() => {
     _ = publish(["app"])
