@@ -4,8 +4,13 @@ import graph { Graph }
 // A module as a preview describes it. Its name is that of its file.
 pub data Module {
   name: Text,
-  imports: List<Text> = [],  // in the order of the source
-  accepts: Bool = false,     // whether it can be replaced without rerunning its importers
+  imports: List<Text> = [],       // in the order of the source
+  lazy_imports: List<Text> = [],  // those that it loads on demand
+  accepts: Bool = false,          // whether it can be replaced without rerunning its importers
+}
+
+pub spec fn Module.has_import(self, name: Str) -> Bool {
+  @imports.has(name) or @lazy_imports.has(name)
 }
 
 pub type InvalidGraph = listed_twice(Text) | entry_not_loaded(Text)
@@ -37,7 +42,7 @@ pub spec fn is_numbering(numbers: Map<Text, Int>, modules: [Module]) -> Bool {
 pub spec fn does_import(modules: [Module], importer: Int, imported: Int) -> Bool {
   0 <= importer < modules.size
     and 0 <= imported < modules.size
-    and modules[importer].imports.has(modules[imported].name)
+    and modules[importer].has_import(modules[imported].name)
 }
 
 pub spec fn are_imports(imports: [List<Int>], modules: [Module]) -> Bool {
@@ -86,7 +91,10 @@ pub fn ImportGraph.new(entry_name: Str, take modules: List<Module>) -> ImportGra
 
   numbers = number_by_name(modules)
   entry = numbers.get(entry_name) else fail InvalidGraph.entry_not_loaded(entry_name)
-  imports = modules.map(module => loaded_among(module.imports, numbers))
+  imports = modules.map(module => {
+    loaded_among(module.imports, numbers) + loaded_among(module.lazy_imports, numbers)
+  })
+
   importers = find_importers(imports)
   under_acceptors = find_under_acceptors(modules, imports)
   load_positions = find_load_positions(entry, imports)

@@ -29,6 +29,13 @@ test "one path to the entry point is enough for a reload" {
   expect plan_for(sketch, "main") == "reload main"
 }
 
+test "a change climbs through a lazy import, unless its module isn't loaded" {
+  sketch = "main > app ~help; app* > ~page ~ghost; page > util; util; help"
+  expect plan_for(sketch, "util") == "patch util page app"
+  expect plan_for(sketch, "help") == "reload help main"
+  expect plan_for(sketch, "ghost") == "unaffected"
+}
+
 test "a reload names a shortest path" {
   expect plan_for("main > a c; a > b; b > c; c", "c") == "reload c main"
 }

@@ -10,7 +10,7 @@ pub spec fn accepts(page: ImportGraph, name: Str) -> Bool {
 }
 
 pub spec fn is_importer(page: ImportGraph, importer: Str, imported: Str) -> Bool {
-  page.numbers.get(importer) is some(number) and page.modules[number].imports.has(imported)
+  page.numbers.get(importer) is some(number) and page.modules[number].has_import(imported)
 }
 
 // The path leads from a changed module up through its importers, and nothing on it accepts.
@@ -37,7 +37,7 @@ pub spec fn is_enough(page: ImportGraph, changed: [Text], rerun: [Text]) -> Bool
   })
     and every name in rerun {
       accepts(page, name) or every module in page.modules {
-        if module.imports.has(name) { rerun.has(module.name) }
+        if module.has_import(name) { rerun.has(module.name) }
       }
     }
 }
