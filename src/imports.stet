@@ -9,8 +9,11 @@ pub data Module {
   accepts: Bool = false,          // whether it can be replaced without rerunning its importers
 }
 
-pub spec fn Module.has_import(self, name: Str) -> Bool {
-  @imports.has(name) or @lazy_imports.has(name)
+// Which imports count. A name that's in both of a module's lists is an ordinary import.
+pub type Via = any_import | ordinary_import
+
+pub spec fn Module.has_import(self, name: Str, via: Via) -> Bool {
+  @imports.has(name) or via is :any_import and @lazy_imports.has(name)
 }
 
 pub type InvalidGraph = listed_twice(Text) | entry_not_loaded(Text)
@@ -42,7 +45,7 @@ pub spec fn is_numbering(numbers: Map<Text, Int>, modules: [Module]) -> Bool {
 pub spec fn does_import(modules: [Module], importer: Int, imported: Int) -> Bool {
   0 <= importer < modules.size
     and 0 <= imported < modules.size
-    and modules[importer].has_import(modules[imported].name)
+    and modules[importer].has_import(modules[imported].name, :any_import)
 }
 
 pub spec fn are_imports(imports: [List<Int>], modules: [Module]) -> Bool {

@@ -18,7 +18,7 @@ fn World.paths_up(self, path: List<Text>, stops: Bool) -> List<List<Text>> {
   var paths: List<List<Text>> = [path]
   if stops and @accepts(top) { return paths }
   for module in @modules {
-    if module.imports.has(top) and not path.has(module.name) {
+    if (module.imports.has(top) or module.lazy_imports.has(top)) and not path.has(module.name) {
       paths.append(@paths_up(path + [module.name], stops))
     }
   }
@@ -35,7 +35,7 @@ fn World.is_dead_end(self, name: Str) -> Bool {
   name == entry or not @above(name, stops: false).any(other => @accepts(other))
 }
 
-// Loads a module as a browser does: its imports from top to bottom, and then itself.
+// Loads a module as a browser does: its ordinary imports from top to bottom, and then itself.
 fn World.load(self, name: Str, edit begun: Set<Text>, edit ran: List<Text>) {
   module = @module(name) else return
   if not begun.add(name) { return }
@@ -46,25 +46,46 @@ fn World.load(self, name: Str, edit begun: Set<Text>, edit ran: List<Text>) {
 fn World.load_order(self) -> List<Text> {
   var begun = Set<Text>(), ran = List<Text>()
   @load(entry, edit begun, edit ran)
+  for module in @modules {
+    name = module.name
+    if @modules.any(other => other.lazy_imports.has(name) and not other.imports.has(name)) {
+      @load(name, edit begun, edit ran)
+    }
+  }
+
   for module in @modules { @load(module.name, edit begun, edit ran) }
   ran
 }
 
+fn World.without_lazy_imports(self) -> World {
+  World { ..self, modules: @modules.map(module => Module { ..module, lazy_imports: [] }) }
+}
+
 fn World.check_order(self, rerun: [Text]) {
-  patched = World { modules: @modules.filter(module => rerun.has(module.name)), changed: [] }
+  patched = World { ..self, modules: @modules.filter(module => rerun.has(module.name)) }
+  ordinary = patched.without_lazy_imports()
   loaded = @load_order()
   for at, name in rerun {
-    // The modules that share a circle with this one, where nothing accepts.
-    circle = @above(name, stops: true).filter(other => @above(other, stops: true).has(name))
+    // The modules that share a circle of ordinary imports with this one, where nothing accepts.
+    circle = ordinary.above(name, stops: true)
+      .filter(other => ordinary.above(other, stops: true).has(name))
     expect rerun.filter(other => circle.has(other)) == loaded.filter(other => circle.has(other))
+
+    // A module that leads to this one reruns earlier only if this one leads back to it.
+    for world in [patched, ordinary] {
+      above = world.above(name, stops: false)
+      for earlier in rerun[..at] {
+        if above.has(earlier) { expect world.above(earlier, stops: false).has(name) }
+      }
+    }
 
     for later in rerun[at + 1..] {
       if not (@module(name) else panic("it's loaded")).imports.has(later) { continue }
 
-      // A module reruns before its import only to break a circle, at an accepting module if that
-      // circle has one.
-      expect patched.above(name, stops: false).has(later)
-      expect @accepts(later) or patched.above(name, stops: true).has(later)
+      // A module reruns before an ordinary import only to break a circle of those, at an accepting
+      // module if that circle has one.
+      expect ordinary.above(name, stops: false).has(later)
+      expect @accepts(later) or ordinary.above(name, stops: true).has(later)
     }
   }
 }
@@ -110,6 +131,36 @@ test "every page of three modules gets the right plan for every batch" {
   }
 }
 
+test "so does every such page with lazy imports, where no module imports itself" {
+  for kinds in 0..729 {
+    var modules = List.filled_by(3, index => Module { name: "m{index}" }), digits = kinds
+    for (from, to) in [(0, 1), (0, 2), (1, 0), (1, 2), (2, 0), (2, 1)] {
+      if digits % 3 == 1 { modules[from].imports.push("m{to}") }
+      if digits % 3 == 2 { modules[from].lazy_imports.push("m{to}") }
+      digits /= 3
+    }
+
+    for acceptors in 0..8 {
+      for edit module in modules { module.accepts = names_in(acceptors).has(module.name) }
+      for changed in 0..8 { World { modules, changed: names_in(changed) }.check() }
+    }
+  }
+}
+
+// Checks the page as it is, and again with some of its imports made lazy, or put in both lists.
+fn World.check_with_variants(self, edit rng: random.Rng) {
+  @check()
+
+  var lazy = copy self
+  for edit module in lazy.modules {
+    module.lazy_imports = module.imports.filter(_ => rng.below(3) == 0)
+    module.imports =
+      module.imports.filter(name => not module.lazy_imports.has(name) or rng.below(4) == 0)
+  }
+
+  lazy.check()
+}
+
 // These pages also repeat imports, list modules in any order, and import one that isn't loaded.
 test "larger pages get the right plan" (seed: u64) {
   var rng = random.new(seed)
@@ -122,7 +173,8 @@ test "larger pages get the right plan" (seed: u64) {
 
     rng.shuffle(edit modules)
     for count in 1..=3 {
-      World { modules, changed: List.filled_by(count, _ => "m{rng.below(size + 1)}") }.check()
+      changed = List.filled_by(count, _ => "m{rng.below(size + 1)}")
+      World { modules, changed }.check_with_variants(edit rng)
     }
   }
 }
@@ -139,6 +191,8 @@ test "circles within circles rerun in the right order" (seed: u64) {
 
     loaded = World { modules, changed: [] }
     reached = modules.filter(module => loaded.above(module.name, stops: false).has(entry))
-    for module in reached { World { modules: reached, changed: [module.name] }.check() }
+    for module in reached {
+      World { modules: reached, changed: [module.name] }.check_with_variants(edit rng)
+    }
   }
 }

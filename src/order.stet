@@ -11,6 +11,8 @@ pub fn rerun_order(page: ImportGraph, stale: [Int]) -> List<Text> {
   proved require rules.has_no_repeats(stale)
   proved require every module in stale { 0 <= module < page.modules.size }
   claim rules.has_no_repeats(result) and rules.has_names_of(page, result, stale)
+  claim rules.has_dependencies_first(page, result, :any_import)
+  claim rules.has_dependencies_first(page, result, :ordinary_import)
   claim rules.has_imports_first(page, result) and rules.has_circles_as_loaded(page, result)
 
   // A node's number is its position in `modules`. The outer circles are those of all the imports,

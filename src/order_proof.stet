@@ -55,8 +55,9 @@ spec fn has_targets(
 }
 
 proof fn chain_leads(page: ImportGraph, among: [Text], chain: rules.Chain, from: Str, to: Str) {
-  require rules.is_chain(page, chain.names, from, to), every name in chain.names { among.has(name) }
-  claim rules.leads_to(page, among, from, to)
+  require rules.is_chain(page, chain.names, from, to, :any_import),
+    every name in chain.names { among.has(name) }
+  claim rules.leads_to(page, among, from, to, :any_import)
 }
 
 // A route through nodes is a chain of their modules.
@@ -72,11 +73,23 @@ proof fn route_is_chain(
   require has_edges(page, modules, edges, skips_acceptors),
     has_targets(page, modules, among, skips_acceptors)
   require circles.leads_to(edges, from, to), among.has(name_of(page, modules, from))
-  claim rules.leads_to(page, among, name_of(page, modules, from), name_of(page, modules, to))
+  claim rules.leads_to(
+    page,
+    among,
+    name_of(page, modules, from),
+    name_of(page, modules, to),
+    :any_import,
+  )
 
   prove every route: circles.Route {
     if circles.is_route(edges, route.nodes, from, to) {
-      rules.leads_to(page, among, name_of(page, modules, from), name_of(page, modules, to))
+      rules.leads_to(
+        page,
+        among,
+        name_of(page, modules, from),
+        name_of(page, modules, to),
+        :any_import,
+      )
     }
   } by {
     chain = rules.Chain { names: route.nodes.map(node => page.modules[modules[node]].name) }
@@ -104,12 +117,23 @@ proof fn chain_descends(
   }
 
   require 0 <= from < modules.size, 0 <= to < modules.size
-  require rules.leads_to(page, among, name_of(page, modules, from), name_of(page, modules, to))
+  require rules.leads_to(
+    page,
+    among,
+    name_of(page, modules, from),
+    name_of(page, modules, to),
+    :any_import,
+  )
   claim ranks[to] <= ranks[from]
 
   prove every chain: rules.Chain {
-    if rules.is_chain(page, chain.names, name_of(page, modules, from), name_of(page, modules, to))
-        and every name in chain.names { among.has(name) } {
+    if rules.is_chain(
+      page,
+      chain.names,
+      name_of(page, modules, from),
+      name_of(page, modules, to),
+      :any_import,
+    ) and every name in chain.names { among.has(name) } {
       ranks[to] <= ranks[from]
     }
   } by {
@@ -146,7 +170,10 @@ proof fn prefix_descends(
       and any node in 0..modules.size { name == name_of(page, modules, node) }
   }
 
-  require every at in 1..names.size { rules.is_importer(page, names[at - 1], names[at]) }
+  require every at in 1..names.size {
+    rules.is_importer(page, names[at - 1], names[at], :any_import)
+  }
+
   require 0 <= from < modules.size, 0 <= to < modules.size, 0 <= end < names.size
   require names[0] == name_of(page, modules, from), names[end] == name_of(page, modules, to)
   claim ranks[to] <= ranks[from]
@@ -200,9 +227,10 @@ proof fn imports_come_first(
   prove has_targets(page, modules, plain, true)
   prove every at, later in rerun {
     every before in 0..at {
-      if rules.is_importer(page, rerun[before], later) {
-        rules.leads_to(page, rerun, later, rerun[before])
-          and (rules.accepts(page, later) or rules.leads_to(page, plain, later, rerun[before]))
+      if rules.is_importer(page, rerun[before], later, :any_import) {
+        rules.leads_to(page, rerun, later, rerun[before], :any_import)
+          and (rules.accepts(page, later)
+            or rules.leads_to(page, plain, later, rerun[before], :any_import))
       }
     }
   } by {
@@ -238,8 +266,8 @@ proof fn circles_stay_as_loaded(
   plain = rules.not_accepting(page, rerun)
   prove every at, later in rerun {
     every before in 0..at {
-      if rules.leads_to(page, plain, rerun[before], later)
-          and rules.leads_to(page, plain, later, rerun[before]) {
+      if rules.leads_to(page, plain, rerun[before], later, :any_import)
+          and rules.leads_to(page, plain, later, rerun[before], :any_import) {
         not rules.loaded_before(page, later, rerun[before])
       }
     }

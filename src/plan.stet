@@ -45,7 +45,12 @@ pub fn decide(page: ImportGraph, changed: [Text]) -> Plan {
     }
   }
 
-  // A module reruns after what it imports, unless they form a circle.
+  // A module reruns after what it leads to, lazily or not, unless they form a circle.
+  claim if result is :patch(rerun) { rules.has_dependencies_first(page, rerun, :any_import) }
+
+  // A circle is broken first at its lazy imports, so only one of ordinary imports can have a module
+  // pick up the old version of something that it imports as it runs.
+  claim if result is :patch(rerun) { rules.has_dependencies_first(page, rerun, :ordinary_import) }
   claim if result is :patch(rerun) {
     rules.has_imports_first(page, rerun) and rules.has_circles_as_loaded(page, rerun)
   }

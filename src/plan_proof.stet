@@ -119,7 +119,8 @@ proof fn stranded_is_known(page: ImportGraph, module: Int) {
     has_acceptor_above(page, at)
   } else {
     prove every chain: rules.Chain {
-      if chain.names.size > 0 and rules.is_chain(page, chain.names, chain.names[0], name) {
+      if chain.names.size > 0
+          and rules.is_chain(page, chain.names, chain.names[0], name, :any_import) {
         not rules.accepts(page, chain.names[0])
       }
     } by {
@@ -132,7 +133,10 @@ proof fn stranded_is_known(page: ImportGraph, module: Int) {
 
 proof fn chain_is_covered(page: ImportGraph, names: [Text], end: Int) {
   require 0 <= end < names.size, rules.accepts(page, names[0]), rules.is_loaded(page, names[end])
-  require every at in 1..names.size { rules.is_importer(page, names[at - 1], names[at]) }
+  require every at in 1..names.size {
+    rules.is_importer(page, names[at - 1], names[at], :any_import)
+  }
+
   claim page.numbers.get(names[end]) is some(number) and page.under_acceptors.has(number)
 
   if end > 0 { chain_is_covered(page, names, end - 1) }
@@ -158,12 +162,13 @@ proof fn has_acceptor_above(page: ImportGraph, at: Int) {
 }
 
 proof fn import_is_not_stranded(page: ImportGraph, importer: Text, imported: Text) {
-  require not rules.is_stranded(page, importer), rules.is_importer(page, importer, imported)
+  require not rules.is_stranded(page, importer),
+    rules.is_importer(page, importer, imported, :any_import)
   claim not rules.is_stranded(page, imported)
 
   prove every chain: rules.Chain {
     if chain.names.size > 0
-        and rules.is_chain(page, chain.names, chain.names[0], importer)
+        and rules.is_chain(page, chain.names, chain.names[0], importer, :any_import)
         and rules.accepts(page, chain.names[0]) {
       not rules.is_stranded(page, imported)
     }
@@ -174,7 +179,7 @@ proof fn import_is_not_stranded(page: ImportGraph, importer: Text, imported: Tex
 
 proof fn chain_rescues(page: ImportGraph, chain: rules.Chain, name: Str) {
   require chain.names.size > 0, rules.accepts(page, chain.names[0])
-  require rules.is_chain(page, chain.names, chain.names[0], name)
+  require rules.is_chain(page, chain.names, chain.names[0], name, :any_import)
   claim not rules.is_stranded(page, name)
 }
 

@@ -1,5 +1,5 @@
 // The terms in which the rules for a plan are stated. They go by names, as a preview does.
-import ./imports { ImportGraph }
+import ./imports { ImportGraph, Via }
 
 pub spec fn is_loaded(page: ImportGraph, name: Str) -> Bool { page.numbers.has(name) }
 
@@ -9,8 +9,8 @@ pub spec fn accepts(page: ImportGraph, name: Str) -> Bool {
   page.numbers.get(name) is some(number) and page.modules[number].accepts
 }
 
-pub spec fn is_importer(page: ImportGraph, importer: Str, imported: Str) -> Bool {
-  page.numbers.get(importer) is some(number) and page.modules[number].has_import(imported)
+pub spec fn is_importer(page: ImportGraph, importer: Str, imported: Str, via: Via) -> Bool {
+  page.numbers.get(importer) is some(number) and page.modules[number].has_import(imported, via)
 }
 
 // The path leads from a changed module up through its importers, and nothing on it accepts.
@@ -18,7 +18,7 @@ pub spec fn is_unaccepted_path(page: ImportGraph, changed: [Text], path: [Text])
   path.size > 0
     and changed.has(path[0])
     and (every name in path { is_loaded(page, name) and not accepts(page, name) })
-    and every at in 1..path.size { is_importer(page, path[at], path[at - 1]) }
+    and every at in 1..path.size { is_importer(page, path[at], path[at - 1], :any_import) }
 }
 
 // If an unaccepted path reaches the entry point, this one does too, and none is shorter.
@@ -37,7 +37,7 @@ pub spec fn is_enough(page: ImportGraph, changed: [Text], rerun: [Text]) -> Bool
   })
     and every name in rerun {
       accepts(page, name) or every module in page.modules {
-        if module.has_import(name) { rerun.has(module.name) }
+        if module.has_import(name, :any_import) { rerun.has(module.name) }
       }
     }
 }
@@ -45,18 +45,18 @@ pub spec fn is_enough(page: ImportGraph, changed: [Text], rerun: [Text]) -> Bool
 // In a chain, each module imports the next.
 pub spec data Chain { names: List<Text> }
 
-pub spec fn is_chain(page: ImportGraph, names: [Text], from: Str, to: Str) -> Bool {
+pub spec fn is_chain(page: ImportGraph, names: [Text], from: Str, to: Str, via: Via) -> Bool {
   names.size > 0
     and names[0] == from
     and names[names.size - 1] == to
-    and every at in 1..names.size { is_importer(page, names[at - 1], names[at]) }
+    and every at in 1..names.size { is_importer(page, names[at - 1], names[at], via) }
 }
 
 // No module accepts here or anywhere above.
 pub spec fn is_stranded(page: ImportGraph, name: Str) -> Bool {
   opaque
   every chain: Chain {
-    if chain.names.size > 0 and is_chain(page, chain.names, chain.names[0], name) {
+    if chain.names.size > 0 and is_chain(page, chain.names, chain.names[0], name, :any_import) {
       not accepts(page, chain.names[0])
     }
   }
@@ -68,10 +68,10 @@ pub spec fn is_dead_end(page: ImportGraph, name: Str) -> Bool {
 }
 
 // A chain leads from one module to the other, and has only these modules.
-pub spec fn leads_to(page: ImportGraph, among: [Text], from: Str, to: Str) -> Bool {
+pub spec fn leads_to(page: ImportGraph, among: [Text], from: Str, to: Str, via: Via) -> Bool {
   opaque
   any chain: Chain {
-    is_chain(page, chain.names, from, to) and every name in chain.names { among.has(name) }
+    is_chain(page, chain.names, from, to, via) and every name in chain.names { among.has(name) }
   }
 }
 
@@ -79,26 +79,37 @@ pub spec fn not_accepting(page: ImportGraph, names: [Text]) -> [Text] {
   names.filter(name => not accepts(page, name))
 }
 
-// A module reruns before one that it imports only if they're on a circle of rerun modules. Even
-// then, the import has to be one that accepts, unless nothing on that circle does.
-pub spec fn has_imports_first(page: ImportGraph, rerun: [Text]) -> Bool {
+// A module reruns after each one that it leads to within the patch, unless that leads back to it.
+pub spec fn has_dependencies_first(page: ImportGraph, rerun: [Text], via: Via) -> Bool {
   every at, later in rerun {
     every before in 0..at {
-      if is_importer(page, rerun[before], later) {
-        leads_to(page, rerun, later, rerun[before])
-          and (accepts(page, later)
-            or leads_to(page, not_accepting(page, rerun), later, rerun[before]))
+      if leads_to(page, rerun, rerun[before], later, via) {
+        leads_to(page, rerun, later, rerun[before], via)
       }
     }
   }
 }
 
-// The modules of a circle where nothing accepts rerun in the order in which they loaded.
+// A module reruns before an ordinary import only if they're on a circle of ordinary imports within
+// the patch. Even then, the import has to be one that accepts, unless nothing on that circle does.
+pub spec fn has_imports_first(page: ImportGraph, rerun: [Text]) -> Bool {
+  every at, later in rerun {
+    every before in 0..at {
+      if is_importer(page, rerun[before], later, :ordinary_import) {
+        leads_to(page, rerun, later, rerun[before], :ordinary_import)
+          and (accepts(page, later)
+            or leads_to(page, not_accepting(page, rerun), later, rerun[before], :ordinary_import))
+      }
+    }
+  }
+}
+
+// A circle of ordinary imports where nothing accepts reruns in the order in which it loaded.
 pub spec fn has_circles_as_loaded(page: ImportGraph, rerun: [Text]) -> Bool {
   every at, later in rerun {
     every before in 0..at {
-      if leads_to(page, not_accepting(page, rerun), rerun[before], later)
-          and leads_to(page, not_accepting(page, rerun), later, rerun[before]) {
+      if leads_to(page, not_accepting(page, rerun), rerun[before], later, :ordinary_import)
+          and leads_to(page, not_accepting(page, rerun), later, rerun[before], :ordinary_import) {
         not loaded_before(page, later, rerun[before])
       }
     }
