@@ -1,10 +1,6 @@
 # Notes
 
 ## Open questions
-- **Should a preview say which imports are lazy?** It can't now, so the broker takes each to have
-  run before its importer. If a router lazily imports a page that imports the router, and neither
-  accepts, a patch reruns the page first, against the old router. The page really loaded last. A
-  `lazy_imports` member would mend that, but every preview would have to send it.
 - **What if a change climbs to a module that the entry point doesn't lead to?** SPEC.md names two
   ends for a climb: an accepting module and the entry point. A loaded module may have neither above
   it, as a second script on the page does. Nothing can take its replacement, so the preview reloads.
@@ -23,13 +19,14 @@
 4. A patch leaves no old code running: it has every changed module, and every importer on the way up
    to the accepting ones.
 5. Each module appears once in a patch, even when imports form a circle.
-6. A module reruns after the modules that it imports, unless they form a circle.
+6. A module reruns after each one that it leads to within the patch, lazily or not, unless that one
+   leads back to it. It never reruns before one of its ordinary imports, unless the two are on a
+   circle of ordinary imports within the patch.
 7. A preview never misses a save without knowing: it hears of the batches that concern it in order,
    or its connection ends. One that's stuck holds up nobody else.
 
 ## Other rules
-- An import of a module that isn't listed is ignored, as it may be a lazy one that hasn't loaded
-  yet.
+- An import of a module that isn't listed is ignored, whether it's lazy or ordinary.
 - A subscription is refused if it lists a module twice, or doesn't list its entry point.
 - A request with an unknown member is refused, and so is a whole batch if one name isn't valid
   Unicode. Every refusal closes the connection.
@@ -38,8 +35,6 @@
 - A preview gets at most one notice for a batch with each subscription, and batches aren't merged.
 - After a patch or a reload, the broker goes on using the same graph until the preview subscribes
   again.
-- For the order of a circle, modules that the entry point doesn't lead to count as loaded after the
-  rest, starting from each in the order of the subscription.
 - A reload gives a shortest path to the entry point, if the change reaches it.
 - An empty batch gets a number. One connection may both subscribe and publish.
 - If a client leaves or stays stuck with batches unanswered, those that can still be read are

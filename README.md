@@ -41,8 +41,9 @@ up to 8 MiB.
 | `publish` | `changed` | These files have changed. |
 
 A module has a `name`, which is that of its file. It may have `imports`, in the order of its source,
-and `"accepts":true` if it can be replaced without rerunning its importers. Names are compared
-exactly, so use absolute paths if several projects share a broker.
+`lazy_imports` for those that it loads on demand, and `"accepts":true` if it can be replaced without
+rerunning its importers. A name in both lists is an ordinary import. Names are compared exactly, so
+use absolute paths if several projects share a broker.
 
 | The broker sends | With | Meaning |
 |-|-|-|
@@ -52,9 +53,16 @@ exactly, so use absolute paths if several projects share a broker.
 | `reload` | `batch`, `path` | Reload, because nothing accepts on this path up from a changed file. |
 | `error` | `reason` | This connection is closing. |
 
-In a patch, a module comes after those that it imports. A circle of imports is broken at an
-accepting module, or if it has none, runs as it did when the page loaded. The broker works that out
-as if no import were lazy, so a circle with a lazy import may rerun in the wrong order (NOTES.md).
+A change climbs through a lazy import as through an ordinary one, so being lazy changes only the
+order of a patch. There, a module comes after each one that it leads to, lazily or not, unless that
+one leads back to it. Such a circle is broken first at its lazy imports. A circle of ordinary
+imports that's left is broken at an accepting module, or if it has none, runs as it did when the
+page loaded.
+
+**The order in which a page loaded** follows ordinary imports alone. It starts from the entry point,
+then from each lazily imported module in the order of `modules`, and then from the rest in that
+order. The broker can't know which lazy module really loaded first, so list them as they began to
+load.
 
 **A watcher should read each receipt before it closes.** If it doesn't, the broker still publishes
 the whole lines that it can read, but the system may discard some, above all from a long burst.

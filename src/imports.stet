@@ -24,12 +24,14 @@ pub type ImportGraph {
   pub readonly numbers: Map<Text, Int>,
   pub readonly entry: Int,
   pub readonly imports: List<List<Int>>,
-  pub readonly importers: List<List<Int>>,
-  pub readonly under_acceptors: Set<Int>,  // the accepting modules, and all that they lead to
-  pub readonly load_positions: List<Int>,  // how many modules ran before each, at page load
+  pub readonly lazy_imports: List<List<Int>>,
+  pub readonly importers: List<List<Int>>,  // lazy or not
+  pub readonly under_acceptors: Set<Int>,   // the accepting modules, and all that they lead to
+  pub readonly load_positions: List<Int>,   // how many modules ran before each, at page load
 }
   claim is_numbering(@numbers, @modules) and 0 <= @entry < @modules.size
-  claim are_imports(@imports, @modules) and are_importers(@importers, @modules)
+  claim are_imports(@imports, @modules, :ordinary_import) and are_importers(@importers, @modules)
+  claim are_lazy_imports(@lazy_imports, @modules)
   claim @load_positions.size == @modules.size
   claim covers_acceptors(@under_acceptors, @modules)
   claim descends_from_acceptors(@under_acceptors.keys(), @modules)
@@ -42,16 +44,26 @@ pub spec fn is_numbering(numbers: Map<Text, Int>, modules: [Module]) -> Bool {
     }
 }
 
-pub spec fn does_import(modules: [Module], importer: Int, imported: Int) -> Bool {
+pub spec fn does_import(modules: [Module], importer: Int, imported: Int, via: Via) -> Bool {
   0 <= importer < modules.size
     and 0 <= imported < modules.size
-    and modules[importer].has_import(modules[imported].name, :any_import)
+    and modules[importer].has_import(modules[imported].name, via)
 }
 
-pub spec fn are_imports(imports: [List<Int>], modules: [Module]) -> Bool {
+pub spec fn are_imports(imports: [List<Int>], modules: [Module], via: Via) -> Bool {
   imports.size == modules.size and every importer, list in imports {
     every imported: Int {
-      list.has(imported) == does_import(modules, importer, imported)
+      list.has(imported) == does_import(modules, importer, imported, via)
+    }
+  }
+}
+
+pub spec fn are_lazy_imports(imports: [List<Int>], modules: [Module]) -> Bool {
+  imports.size == modules.size and every importer, list in imports {
+    every imported: Int {
+      list.has(imported)
+        == (does_import(modules, importer, imported, :any_import)
+          and not does_import(modules, importer, imported, :ordinary_import))
     }
   }
 }
@@ -59,7 +71,7 @@ pub spec fn are_imports(imports: [List<Int>], modules: [Module]) -> Bool {
 pub spec fn are_importers(importers: [List<Int>], modules: [Module]) -> Bool {
   importers.size == modules.size and every imported, list in importers {
     every importer: Int {
-      list.has(importer) == does_import(modules, importer, imported)
+      list.has(importer) == does_import(modules, importer, imported, :any_import)
     }
   }
 }
@@ -71,7 +83,7 @@ pub spec fn covers_acceptors(set: Set<Int>, modules: [Module]) -> Bool {
   })
     and every importer in set {
       every imported in 0..modules.size {
-        if does_import(modules, importer, imported) { set.has(imported) }
+        if does_import(modules, importer, imported, :any_import) { set.has(imported) }
       }
     }
 }
@@ -81,7 +93,7 @@ pub spec fn descends_from_acceptors(list: [Int], modules: [Module]) -> Bool {
   every at, number in list {
     0 <= number < modules.size
       and (modules[number].accepts
-        or any earlier in 0..at { does_import(modules, list[earlier], number) })
+        or any earlier in 0..at { does_import(modules, list[earlier], number, :any_import) })
   }
 }
 
@@ -94,14 +106,22 @@ pub fn ImportGraph.new(entry_name: Str, take modules: List<Module>) -> ImportGra
 
   numbers = number_by_name(modules)
   entry = numbers.get(entry_name) else fail InvalidGraph.entry_not_loaded(entry_name)
-  imports = modules.map(module => {
-    loaded_among(module.imports, numbers) + loaded_among(module.lazy_imports, numbers)
-  })
-
-  importers = find_importers(imports)
-  under_acceptors = find_under_acceptors(modules, imports)
-  load_positions = find_load_positions(entry, imports)
-  ImportGraph { modules, numbers, entry, imports, importers, under_acceptors, load_positions }
+  imports = modules.map(module => loaded_among(module.imports, numbers))
+  lazy_imports = modules.map(module => lazily_loaded(module, numbers))
+  all_imports = List.filled_by(modules.size, number => imports[number] + lazy_imports[number])
+  importers = find_importers(all_imports)
+  under_acceptors = find_under_acceptors(modules, all_imports)
+  load_positions = find_load_positions(entry, imports, lazy_imports)
+  ImportGraph {
+    modules,
+    numbers,
+    entry,
+    imports,
+    lazy_imports,
+    importers,
+    under_acceptors,
+    load_positions,
+  }
 }
 
 pub spec fn has_distinct_names(modules: [Module]) -> Bool {
@@ -143,6 +163,13 @@ pub fn loaded_among(names: [Text], numbers: Map<Text, Int>) -> List<Int> {
   loaded
 }
 
+// Leaves out those that the module has as ordinary imports too.
+fn lazily_loaded(module: Module, numbers: Map<Text, Int>) -> List<Int> {
+  if module.lazy_imports.is_empty() { return [] }
+  ordinary = Set.of(loaded_among(module.imports, numbers))
+  loaded_among(module.lazy_imports, numbers).filter(number => not ordinary.has(number))
+}
+
 fn find_importers(imports: [List<Int>]) -> List<List<Int>> {
   claim result.size == imports.size
   claim every imported, list in result {
@@ -170,7 +197,7 @@ fn find_importers(imports: [List<Int>]) -> List<List<Int>> {
 }
 
 fn find_under_acceptors(modules: [Module], imports: [List<Int>]) -> Set<Int> {
-  proved require are_imports(imports, modules)
+  proved require are_imports(imports, modules, :any_import)
   claim covers_acceptors(result, modules) and descends_from_acceptors(result.keys(), modules)
 
   var acceptors = List<Int>()
@@ -187,10 +214,12 @@ fn find_under_acceptors(modules: [Module], imports: [List<Int>]) -> Set<Int> {
   graph.reachable(acceptors, number => imports[number])
 }
 
-// A browser follows a module's imports from top to bottom, and then runs it. Modules that the entry
-// point doesn't lead to come last.
-fn find_load_positions(entry: Int, imports: [List<Int>]) -> List<Int> {
-  starts = [entry] + List.filled_by(imports.size, number => number)
+// A browser follows a module's ordinary imports from top to bottom, and then runs it. It starts
+// from the entry point. What it loads next isn't known, so that's taken to be the lazily imported
+// modules as they're listed, and then the rest.
+fn find_load_positions(entry: Int, imports: [List<Int>], lazy_imports: [List<Int>]) -> List<Int> {
+  lazily_imported = lazy_imports.flat_map(targets => targets).sorted()
+  starts = [entry] + lazily_imported + List.filled_by(imports.size, number => number)
   var positions = List.filled(imports.size, 0)
 
   // allow(slow-guard): the starts are checked once, and the search visits them all anyway.

@@ -2,11 +2,12 @@
 part order_proof
 
 import ./circles
-import ./imports { ImportGraph, does_import }
+import ./imports { ImportGraph, Via, does_import }
 import ./rules
 
-// A module comes after those that it imports. A circle is broken at its accepting modules, since
-// their importers don't need the new version. A circle that has none runs as it did at page load.
+// A module comes after those that it imports. A circle is broken first at its lazy imports, which
+// aren't followed while their importer runs, and then at its accepting modules, since their
+// importers don't need the new version. A circle that has neither runs as it did at page load.
 pub fn rerun_order(page: ImportGraph, stale: [Int]) -> List<Text> {
   proved require rules.has_no_repeats(stale)
   proved require every module in stale { 0 <= module < page.modules.size }
@@ -16,13 +17,19 @@ pub fn rerun_order(page: ImportGraph, stale: [Int]) -> List<Text> {
   claim rules.has_imports_first(page, result) and rules.has_circles_as_loaded(page, result)
 
   // A node's number is its position in `modules`. The outer circles are those of all the imports,
-  // and the inner ones are what's left of them once they're broken at their accepting modules.
+  // the middle ones are what's left of them without the lazy imports, and the inner ones are what's
+  // left of those once they're broken at their accepting modules.
   modules = stale.sorted_by(module => page.load_positions[module])
-  edges = imports_among(page, modules)
-  outer = circles.rank(edges)
-  needed = without_acceptors(page, modules, edges)
+  ordinary = imports_among(page, modules, :ordinary_import)
+  middle = circles.rank(ordinary)
+  needed = without_acceptors(page, modules, ordinary)
   inner = circles.rank(needed)
-  order = sort_nodes(outer, inner)
+
+  // Many patches have no lazy imports, and are spared a third search.
+  has_lazy = modules.any(module => not page.lazy_imports[module].is_empty())
+  edges = if has_lazy { imports_among(page, modules, :any_import) } else { ordinary }
+  outer = if has_lazy { circles.rank(edges) } else { copy middle }
+  order = sort_nodes(outer, middle, inner)
   rerun = order.map(node => page.modules[modules[node]].name)
   prove rules.has_names_of(page, rerun, modules)
   proof imports_come_first(page, modules, edges, needed, outer, inner, order, rerun)
@@ -30,7 +37,7 @@ pub fn rerun_order(page: ImportGraph, stale: [Int]) -> List<Text> {
   rerun
 }
 
-fn imports_among(page: ImportGraph, modules: [Int]) -> List<List<Int>> {
+fn imports_among(page: ImportGraph, modules: [Int], via: Via) -> List<List<Int>> {
   proved require rules.has_no_repeats(modules)
   proved require every module in modules { 0 <= module < page.modules.size }
   claim has_edges(page, modules, result, false)
@@ -43,7 +50,11 @@ fn imports_among(page: ImportGraph, modules: [Int]) -> List<List<Int>> {
     nodes[module] = node
   }
 
-  modules.map(module => page.imports[module].filter_map(imported => nodes.get(imported)))
+  modules.map(module => {
+    ordinary = page.imports[module].filter_map(imported => nodes.get(imported))
+    if via is :ordinary_import { return ordinary }
+    ordinary + page.lazy_imports[module].filter_map(imported => nodes.get(imported))
+  })
 }
 
 // Leaves out the edges that lead to an accepting module.
@@ -55,10 +66,10 @@ fn without_acceptors(page: ImportGraph, modules: [Int], edges: [List<Int>]) -> L
 }
 
 // Nodes are numbered as they loaded, so that's how the members of an inner circle come out.
-fn sort_nodes(outer: [Int], inner: [Int]) -> List<Int> {
-  proved require outer.size == inner.size
+fn sort_nodes(outer: [Int], middle: [Int], inner: [Int]) -> List<Int> {
+  proved require outer.size == middle.size == inner.size
   claim is_sorted_by_ranks(result, outer, inner)
 
   nodes = List.filled_by(outer.size, node => node)
-  nodes.sorted_by(node => (outer[node], inner[node], node))
+  nodes.sorted_by(node => (outer[node], middle[node], inner[node], node))
 }

@@ -15,7 +15,7 @@ spec fn has_edges(
     and every from in 0..modules.size {
       every to in 0..modules.size {
         edges[from].has(to)
-          == (does_import(page.modules, modules[from], modules[to])
+          == (does_import(page.modules, modules[from], modules[to], :any_import)
             and not (skips_acceptors and page.modules[modules[to]].accepts))
       }
     }

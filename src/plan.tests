@@ -36,6 +36,40 @@ test "a change climbs through a lazy import, unless its module isn't loaded" {
   expect plan_for(sketch, "ghost") == "unaffected"
 }
 
+test "a circle is broken at its lazy import, whichever module was saved" {
+  sketch = "main > app; app* > router; router > ~page; page > router"
+  expect plan_for(sketch, each("router", "page")) == "patch router page app"
+}
+
+test "a lazy import breaks a circle before an accepting module does" {
+  expect plan_for("main > app; app* > ~page; page > app", "page") == "patch app page"
+}
+
+test "a name in both lists is an ordinary import" {
+  sketch = "main > app; app* > router; router > page ~page; page > router"
+  expect plan_for(sketch, "router") == "patch page router app"
+
+  // So the circle loads from table, which is listed first.
+  unused = "main; table > form; form > table; page* > form ~form"
+  expect plan_for(unused, "form") == "patch form table page"
+}
+
+test "a circle that loaded with the page keeps that order, though a lazy page leads to it" {
+  sketch =
+    "main > app; app* > router form; router > ~page; page > table; table > form; form > table"
+  expect plan_for(sketch, "form") == "patch table form page router app"
+}
+
+test "a circle below a lazy page loaded from that page" {
+  sketch = "main > app; app* > ~page; table > form; form > table; page > form"
+  expect plan_for(sketch, "form") == "patch table form page app"
+}
+
+test "lazy modules count as loaded in the order in which they're listed" {
+  expect plan_for("main* > ~b ~a; a > b; b > a", "a") == "patch b a main"
+  expect plan_for("main* > ~b ~a; b > a; a > b", "a") == "patch a b main"
+}
+
 test "a reload names a shortest path" {
   expect plan_for("main > a c; a > b; b > c; c", "c") == "reload c main"
 }

@@ -7,7 +7,7 @@ spec fn is_justified(page: ImportGraph, changed: [Int], steps: [Step]) -> Bool {
     0 <= step.module < page.modules.size and match step.from {
       none => changed.has(step.module)
       some(from) => 0 <= from < at
-        and does_import(page.modules, step.module, steps[from].module)
+        and does_import(page.modules, step.module, steps[from].module, :any_import)
         and not page.modules[steps[from].module].accepts
     }
   }
@@ -31,7 +31,7 @@ spec fn is_nearest_first(page: ImportGraph, changed: [Int], steps: [Step]) -> Bo
   every at, step in steps {
     (if changed.has(step.module) { step.from is none }) and every earlier in 0..at {
       origin(steps[earlier]) <= origin(step)
-        and if does_import(page.modules, step.module, steps[earlier].module)
+        and if does_import(page.modules, step.module, steps[earlier].module, :any_import)
             and not page.modules[steps[earlier].module].accepts {
               origin(step) <= earlier
             }
@@ -153,7 +153,9 @@ proof fn has_acceptor_above(page: ImportGraph, at: Int) {
     chain_rescues(page, rules.Chain { names: [name] }, name)
   } else {
     prove every earlier in 0..at {
-      if does_import(page.modules, list[earlier], list[at]) { not rules.is_stranded(page, name) }
+      if does_import(page.modules, list[earlier], list[at], :any_import) {
+        not rules.is_stranded(page, name)
+      }
     } by {
       has_acceptor_above(page, earlier)
       import_is_not_stranded(page, page.modules[list[earlier]].name, name)

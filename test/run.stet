@@ -9,7 +9,13 @@ import unix
 
 const max_line_size = 8 << 20
 
-data Module { name: Text, imports: List<Text> = [], accepts: Bool = false }
+data Module {
+  name: Text,
+  imports: List<Text> = [],
+  lazy_imports: List<Text> = [],
+  accepts: Bool = false,
+}
+
 Module is Json { omits_defaults = true }
 
 type Client { socket: net.Conn, unread: List<u8> = [] }
@@ -103,6 +109,29 @@ fn check_deepest_graph(port: net.Port) {
   preview.expect_line(reload(watcher.publish([modules[0]]), modules))
 }
 
+// Each module lazily imports the next, which imports it back, so they rerun from the top down.
+fn check_deepest_lazy_graph(port: net.Port) {
+  size = 130_000  // This nearly fills a line.
+  var watcher = Client(port), preview = Client(port)
+  preview.subscribe(List.filled_by(size, i => Module {
+    name: "{i}",
+    imports: ["{i - 1}"],
+    lazy_imports: ["{i + 1}"],
+    accepts: i == 0,
+  }))
+
+  preview.expect_line(patch(watcher.publish(["1"]), numbers(size)))
+}
+
+// Looking for the names that are in both lists mustn't compare each with each.
+fn check_both_lists(port: net.Port) {
+  var watcher = Client(port), preview = Client(port)
+  names = numbers(240_000)
+  main_module = Module { name: "main", imports: names, lazy_imports: names, accepts: true }
+  preview.subscribe([main_module] + names.map(name => Module { name }))
+  preview.expect_line(patch(watcher.publish(names), names + ["main"]))
+}
+
 // The most imports and the most changed files that fit in a line.
 fn check_longest_lists(port: net.Port) {
   var watcher = Client(port), preview = Client(port)
@@ -167,6 +196,8 @@ fn main() {
   with_broker(port, [], () => {
     check_many_previews(port)
     check_deepest_graph(port)
+    check_deepest_lazy_graph(port)
+    check_both_lists(port)
     check_longest_lists(port)
     check_long_name(port)
     check_line_limit(port)
