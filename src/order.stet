@@ -27,20 +27,29 @@ pub fn rerun_order(page: ImportGraph, stale: [Int]) -> List<Text> {
 
   // Many patches have no lazy imports, and are spared a third search.
   has_lazy = modules.any(module => not page.lazy_imports[module].is_empty())
+  spec ordinary_edges = ordinary
   edges = if has_lazy { imports_among(page, modules, :any_import) } else { ordinary }
   outer = if has_lazy { circles.rank(edges) } else { copy middle }
   order = sort_nodes(outer, middle, inner)
   rerun = order.map(node => page.modules[modules[node]].name)
   prove rules.has_names_of(page, rerun, modules)
-  proof imports_come_first(page, modules, edges, needed, outer, inner, order, rerun)
-  proof circles_stay_as_loaded(page, modules, edges, needed, outer, inner, order, rerun)
+  spec levels = Levels {
+    outer: Level { edges, ranks: outer },
+    middle: Level { edges: ordinary_edges, ranks: middle },
+    inner: Level { edges: needed, ranks: inner },
+  }
+
+  proof dependencies_come_first(page, modules, levels, order, rerun, :any_import)
+  proof dependencies_come_first(page, modules, levels, order, rerun, :ordinary_import)
+  proof imports_come_first(page, modules, levels, order, rerun)
+  proof circles_stay_as_loaded(page, modules, levels, order, rerun)
   rerun
 }
 
 fn imports_among(page: ImportGraph, modules: [Int], via: Via) -> List<List<Int>> {
   proved require rules.has_no_repeats(modules)
   proved require every module in modules { 0 <= module < page.modules.size }
-  claim has_edges(page, modules, result, false)
+  claim has_edges(page, modules, result, via, false)
 
   var nodes = Map<Int, Int>()
   for node, module in modules {
@@ -59,8 +68,8 @@ fn imports_among(page: ImportGraph, modules: [Int], via: Via) -> List<List<Int>>
 
 // Leaves out the edges that lead to an accepting module.
 fn without_acceptors(page: ImportGraph, modules: [Int], edges: [List<Int>]) -> List<List<Int>> {
-  proved require has_edges(page, modules, edges, false)
-  claim has_edges(page, modules, result, true)
+  proved require has_edges(page, modules, edges, :ordinary_import, false)
+  claim has_edges(page, modules, result, :ordinary_import, true)
 
   edges.map(targets => targets.filter(node => not page.modules[modules[node]].accepts))
 }
@@ -68,7 +77,7 @@ fn without_acceptors(page: ImportGraph, modules: [Int], edges: [List<Int>]) -> L
 // Nodes are numbered as they loaded, so that's how the members of an inner circle come out.
 fn sort_nodes(outer: [Int], middle: [Int], inner: [Int]) -> List<Int> {
   proved require outer.size == middle.size == inner.size
-  claim is_sorted_by_ranks(result, outer, inner)
+  claim is_sorted_by_ranks(result, outer, middle, inner)
 
   nodes = List.filled_by(outer.size, node => node)
   nodes.sorted_by(node => (outer[node], middle[node], inner[node], node))
