@@ -122,6 +122,19 @@ test "a lazy page reruns after the router that it imports" {
   })
 }
 
+test "a second script that doesn't accept isn't rerun, though an accepting module imports it" {
+  with_broker(() => {
+    line = `{"type":"subscribe","entry":"main","other_entries":["chat"],"modules":[`
+      + `{"name":"main","imports":["app"]},`
+      + `{"name":"app","imports":["chat"],"accepts":true},`
+      + `{"name":"chat","imports":["util"]},`
+      + `{"name":"util"}]}`
+    expect send("preview", line) == [subscribed(0)]
+    _ = publish(["util"])
+    expect receive("preview") == [reload(1, ["util", "chat"])]
+  })
+}
+
 test "a preview hears of each batch since it subscribed, in order, and of none before" {
   with_broker(() => {
     _ = publish(["app"])
