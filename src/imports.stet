@@ -97,15 +97,16 @@ pub spec fn descends_from_acceptors(list: [Int], modules: [Module]) -> Bool {
   }
 }
 
-pub fn ImportGraph.new(entry_name: Str, take modules: List<Module>) -> ImportGraph {
+pub fn ImportGraph.new(entry_names: [Text], take modules: List<Module>) -> ImportGraph {
   claim succeeds
-    == (has_distinct_names(old modules) and any module in old modules { module.name == entry_name })
+    == (has_distinct_names(old modules)
+      and every name in entry_names { is_listed(old modules, name) })
   claim if succeeds {
-    result.modules == old modules and result.modules[result.entry].name == entry_name
+    result.modules == old modules and result.modules[result.entry].name == entry_names[0]
   }
 
   numbers = number_by_name(modules)
-  entry = numbers.get(entry_name) else fail InvalidGraph.entry_not_loaded(entry_name)
+  entry = numbers.get(entry_names[0]) else fail InvalidGraph.entry_not_loaded(entry_names[0])
   imports = modules.map(module => loaded_among(module.imports, numbers))
   lazy_imports = modules.map(module => lazily_loaded(module, numbers))
   all_imports = List.filled_by(modules.size, number => imports[number] + lazy_imports[number])
@@ -122,6 +123,10 @@ pub fn ImportGraph.new(entry_name: Str, take modules: List<Module>) -> ImportGra
     under_acceptors,
     load_positions,
   }
+}
+
+pub spec fn is_listed(modules: [Module], name: Str) -> Bool {
+  any module in modules { module.name == name }
 }
 
 pub spec fn has_distinct_names(modules: [Module]) -> Bool {

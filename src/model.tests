@@ -5,7 +5,7 @@ import ./plan
 
 const entry = "m0"
 
-data World { modules: List<Module>, changed: List<Text> }
+data World { modules: List<Module>, changed: List<Text>, entries: List<Text> = [entry] }
 
 fn World.module(self, name: Str) -> read Module? { @modules.first_where(each => each.name == name) }
 
@@ -32,7 +32,7 @@ fn World.above(self, name: Str, stops: Bool) -> List<Text> {
 
 fn World.is_dead_end(self, name: Str) -> Bool {
   if @accepts(name) { return false }
-  name == entry or not @above(name, stops: false).any(other => @accepts(other))
+  @entries.has(name) or not @above(name, stops: false).any(other => @accepts(other))
 }
 
 // Loads a module as a browser does: its ordinary imports from top to bottom, and then itself.
@@ -45,7 +45,7 @@ fn World.load(self, name: Str, edit begun: Set<Text>, edit ran: List<Text>) {
 
 fn World.load_order(self) -> List<Text> {
   var begun = Set<Text>(), ran = List<Text>()
-  @load(entry, edit begun, edit ran)
+  for name in @entries { @load(name, edit begun, edit ran) }
   for module in @modules {
     name = module.name
     if @modules.any(other => other.lazy_imports.has(name) and not other.imports.has(name)) {
@@ -94,14 +94,14 @@ fn World.check(self) {
   loaded = @changed.filter(name => @module(name) is not none)
   paths = loaded.flat_map(name => @paths_up([name], stops: true))
   forcing = paths.filter(path => @is_dead_end(path[path.size - 1]))
-  page = ImportGraph(entry, @modules)
+  page = ImportGraph(@entries, @modules)
   expect @load_order().map(name => page.load_positions[page.numbers[name]])
     == List.filled_by(@modules.size, at => at)
   match plan.decide(page, @changed) {
     :unaffected => expect loaded.is_empty()
     :reload(path) => {
       expect forcing.has(path)
-      to_entry = forcing.filter(other => other.last() == entry)
+      to_entry = forcing.filter(other => @entries.has(other[other.size - 1]))
       expect to_entry.is_empty() or to_entry.has(path)
       expect to_entry.all(other => path.size <= other.size)
     }
@@ -131,7 +131,9 @@ test "every page of three modules gets the right plan for every batch" {
   }
 }
 
-test "so does every such page with lazy imports, where no module imports itself" {
+// Here no module imports itself.
+test "so does every such page with lazy imports, or with several entry points" {
+  entries: List<Text> = each(["m0"], ["m0", "m1"], ["m0", "m2", "m1"])
   for kinds in 0..729 {
     var modules = List.filled_by(3, index => Module { name: "m{index}" }), digits = kinds
     for (from, to) in [(0, 1), (0, 2), (1, 0), (1, 2), (2, 0), (2, 1)] {
@@ -142,23 +144,30 @@ test "so does every such page with lazy imports, where no module imports itself"
 
     for acceptors in 0..8 {
       for edit module in modules { module.accepts = names_in(acceptors).has(module.name) }
-      for changed in 0..8 { World { modules, changed: names_in(changed) }.check() }
+      for changed in 0..8 {
+        World { modules, changed: names_in(changed), entries }.check()
+      }
     }
   }
 }
 
-// Checks the page as it is, and again with some of its imports made lazy, or put in both lists.
+// Checks the page as it is, then with some of its imports made lazy or put in both lists, and then
+// with more entry points too, which may repeat.
 fn World.check_with_variants(self, edit rng: random.Rng) {
   @check()
 
-  var lazy = copy self
-  for edit module in lazy.modules {
+  var variant = copy self
+  for edit module in variant.modules {
     module.lazy_imports = module.imports.filter(_ => rng.below(3) == 0)
     module.imports =
       module.imports.filter(name => not module.lazy_imports.has(name) or rng.below(4) == 0)
   }
 
-  lazy.check()
+  variant.check()
+  for _ in 0..2 {
+    variant.entries.push(@modules[rng.below(@modules.size)].name)
+    variant.check()
+  }
 }
 
 // These pages also repeat imports, list modules in any order, and import one that isn't loaded.

@@ -10,7 +10,12 @@ pub Request is Json { tag = :member("type") }
 
 // With `since`, the batches after that one are looked at again, for the sake of modules that were
 // saved between being loaded and being listed here.
-pub data Subscribe { entry: Text, modules: List<Module>, since: Int? = none }
+pub data Subscribe {
+  entry: Text,
+  other_entries: List<Text> = [],  // in the order in which they run after `entry`
+  modules: List<Module>,
+  since: Int? = none,
+}
 
 pub data Publish { changed: List<Text> }
 

@@ -4,9 +4,10 @@ import shared_state
 import tasks
 import server/listener { Connection }
 import ./history { Batches, History, Place, place_after_subscribing }
-import ./imports { ImportGraph, has_distinct_names }
+import ./imports { ImportGraph, has_distinct_names, is_listed }
 import ./plan { Plan }
 import ./protocol { Message, Patch, Problem, Receipt, Reload, Request, Subscribe }
+import ./rules
 
 pub const batch_published = tasks.Notify.new()
 
@@ -34,7 +35,8 @@ pub fn Session.answer(edit self, take request: Request) -> Message {
   claim if old request is :subscribe(asked) {
     succeeds
       == (has_distinct_names(asked.modules)
-        and (any module in asked.modules { module.name == asked.entry })
+        and is_listed(asked.modules, asked.entry)
+        and (every name in asked.other_entries { is_listed(asked.modules, name) })
         and if asked.since is some(since) {
           old @preview is some(before) and before.place.joined <= since <= before.place.heard
         })
@@ -44,7 +46,9 @@ pub fn Session.answer(edit self, take request: Request) -> Message {
   claim if succeeds and old request is :subscribe(asked) {
     @preview is some(preview)
       and preview.page.modules == asked.modules
-      and preview.page.modules[preview.page.entry].name == asked.entry
+      and (every name: Text {
+        rules.is_entry(preview.page, name) == (name == asked.entry or asked.other_entries.has(name))
+      })
       and (result is :subscribed(receipt) and receipt.batch == preview.place.heard)
       and any latest_batch returned latest {
         place_after_subscribing(old @preview?.place, asked.since, latest) == preview.place
@@ -114,8 +118,11 @@ fn publish(take changed: List<Text>) -> Int {
 }
 
 fn subscribe(take subscription: Subscribe, place: Place?) -> Preview {
-  Subscribe { entry, modules, since } = take subscription
-  page = ImportGraph(entry, modules) catch invalid { fail protocol.explain(invalid) }
+  Subscribe { entry, other_entries, modules, since } = take subscription
+  page = ImportGraph([entry] + other_entries, modules) catch invalid {
+    fail protocol.explain(invalid)
+  }
+
   next = place_after_subscribing(place, since, latest_batch())
     else fail Problem { reason: "since has to be a batch that this connection has been told of" }
   Preview { page, place: next }

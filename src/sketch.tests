@@ -16,5 +16,6 @@ pub fn modules_of(sketch: Str) -> List<Module> {
   })
 }
 
-// The entry point is called main.
-pub fn graph_of(sketch: Str) -> ImportGraph { ImportGraph("main", modules_of(sketch)) }
+pub fn graph_of(sketch: Str, entries: Str = "main") -> ImportGraph {
+  ImportGraph(entries.words().map(word => copy word), modules_of(sketch))
+}
