@@ -4,16 +4,14 @@
 - **What if a change climbs to a module that the entry point doesn't lead to?** SPEC.md names two
   ends for a climb: an accepting module and the entry point. A loaded module may have neither above
   it, as a second script on the page does. Nothing can take its replacement, so the preview reloads.
-  But if an accepting module imports that script, it's rerun like any module, where the entry point
-  would reload. A list of entry points would tell the two apart.
 - **Does a module accept its own replacement, or that of chosen imports?** Its own. It's rerun when
   it or something below it changes, and its importers are left alone. That goes for the entry point
   too.
 
 ## Rules that must always hold
 1. A preview that never loaded a changed file hears nothing.
-2. If any import path from a changed file reaches the entry point without an accepting module, the
-   preview reloads.
+2. If any import path from a changed file, lazy or not, reaches any entry point without an accepting
+   module, the preview reloads.
 3. I never lose a preview's state for nothing: it reloads only if some path has no module to accept
    the change, and a patch stops at the nearest accepting modules.
 4. A patch leaves no old code running: it has every changed module, and every importer on the way up
@@ -27,7 +25,8 @@
 
 ## Other rules
 - An import of a module that isn't listed is ignored, whether it's lazy or ordinary.
-- A subscription is refused if it lists a module twice, or doesn't list its entry point.
+- A subscription is refused if it lists a module twice, or doesn't list one of its entry points.
+  The error names the first that's missing.
 - A request with an unknown member is refused, and so is a whole batch if one name isn't valid
   Unicode. Every refusal closes the connection.
 - `since` is refused on a connection's first subscription, and if it's before that subscription's
@@ -35,7 +34,7 @@
 - A preview gets at most one notice for a batch with each subscription, and batches aren't merged.
 - After a patch or a reload, the broker goes on using the same graph until the preview subscribes
   again.
-- A reload gives a shortest path to the entry point, if the change reaches it.
+- A reload gives a shortest path to any entry point that doesn't accept, if the change reaches one.
 - An empty batch gets a number. One connection may both subscribe and publish.
 - If a client leaves or stays stuck with batches unanswered, those that can still be read are
   published, up to the first line that's unfinished or isn't a request.

@@ -37,13 +37,17 @@ up to 8 MiB.
 
 | A client sends | With | Meaning |
 |-|-|-|
-| `subscribe` | `entry`, `modules`, and optionally `since` | This is what I've loaded. It replaces what I said before. |
+| `subscribe` | `entry`, `modules`, and optionally `other_entries` and `since` | This is what I've loaded. It replaces what I said before. |
 | `publish` | `changed` | These files have changed. |
 
 A module has a `name`, which is that of its file. It may have `imports`, in the order of its source,
 `lazy_imports` for those that it loads on demand, and `"accepts":true` if it can be replaced without
 rerunning its importers. A name in both lists is an ordinary import. Names are compared exactly, so
 use absolute paths if several projects share a broker.
+
+A page with several scripts lists its further entry points in `other_entries`, in the order in which
+they run after `entry`. Every rule about the entry point holds for each of them: it has to be among
+the modules, and unless it accepts, a change that reaches it reloads the page. Repeats are harmless.
 
 | The broker sends | With | Meaning |
 |-|-|-|
@@ -59,16 +63,16 @@ one leads back to it. Such a circle is broken first at its lazy imports. A circl
 imports that's left is broken at an accepting module, or if it has none, runs as it did when the
 page loaded.
 
-**The order in which a page loaded** follows ordinary imports alone. It starts from the entry point,
-then from each lazily imported module in the order of `modules`, and then from the rest in that
-order. The broker can't know which lazy module really loaded first, so list them as they began to
-load.
+**The order in which a page loaded** follows ordinary imports alone. It starts from each entry point
+in turn, then from each lazily imported module in the order of `modules`, and then from the rest in
+that order. The broker can't know which lazy module really loaded first, so list them as they began
+to load.
 
 **A watcher should read each receipt before it closes.** If it doesn't, the broker still publishes
 the whole lines that it can read, but the system may discard some, above all from a long burst.
 
 **To miss no save,** a preview subscribes on both sides of each load:
-1. Just before, with what it has so far. At first that's only its entry point.
+1. Just before, with what it has so far. At first that's only its entry points.
 2. Afterward, with its new graph, and with the `batch` of the first receipt as `since`.
 
 The broker looks at the later batches again with the new graph, so a notice may be repeated. An

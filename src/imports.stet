@@ -22,14 +22,14 @@ pub type InvalidGraph = listed_twice(Text) | entry_not_loaded(Text)
 pub type ImportGraph {
   pub readonly modules: List<Module>,
   pub readonly numbers: Map<Text, Int>,
-  pub readonly entry: Int,
+  pub readonly entries: Set<Int>,
   pub readonly imports: List<List<Int>>,
   pub readonly lazy_imports: List<List<Int>>,
   pub readonly importers: List<List<Int>>,  // lazy or not
   pub readonly under_acceptors: Set<Int>,   // the accepting modules, and all that they lead to
   pub readonly load_positions: List<Int>,   // how many modules ran before each, at page load
 }
-  claim is_numbering(@numbers, @modules) and 0 <= @entry < @modules.size
+  claim is_numbering(@numbers, @modules) and every entry in @entries { 0 <= entry < @modules.size }
   claim are_imports(@imports, @modules, :ordinary_import) and are_importers(@importers, @modules)
   claim are_lazy_imports(@lazy_imports, @modules)
   claim @load_positions.size == @modules.size
@@ -102,21 +102,23 @@ pub fn ImportGraph.new(entry_names: [Text], take modules: List<Module>) -> Impor
     == (has_distinct_names(old modules)
       and every name in entry_names { is_listed(old modules, name) })
   claim if succeeds {
-    result.modules == old modules and result.modules[result.entry].name == entry_names[0]
+    result.modules == old modules and every number, module in result.modules {
+      result.entries.has(number) == entry_names.has(module.name)
+    }
   }
 
   numbers = number_by_name(modules)
-  entry = numbers.get(entry_names[0]) else fail InvalidGraph.entry_not_loaded(entry_names[0])
+  entries = find_entries(entry_names, numbers)
   imports = modules.map(module => loaded_among(module.imports, numbers))
   lazy_imports = modules.map(module => lazily_loaded(module, numbers))
   all_imports = List.filled_by(modules.size, number => imports[number] + lazy_imports[number])
   importers = find_importers(all_imports)
   under_acceptors = find_under_acceptors(modules, all_imports)
-  load_positions = find_load_positions(entry, imports, lazy_imports)
+  load_positions = find_load_positions(entries.keys(), imports, lazy_imports)
   ImportGraph {
     modules,
     numbers,
-    entry,
+    entries,
     imports,
     lazy_imports,
     importers,
@@ -148,6 +150,15 @@ fn number_by_name(modules: [Module]) -> Map<Text, Int> {
   }
 
   numbers
+}
+
+// The set keeps them in the order in which they're first named.
+fn find_entries(names: [Text], numbers: Map<Text, Int>) -> Set<Int> {
+  if names.first_where(name => not numbers.has(name)) is some(missing) {
+    fail InvalidGraph.entry_not_loaded(missing)
+  }
+
+  Set.of(loaded_among(names, numbers))
 }
 
 // A name may be of a file that isn't loaded, as with a lazy import that hasn't happened yet.
@@ -220,11 +231,15 @@ fn find_under_acceptors(modules: [Module], imports: [List<Int>]) -> Set<Int> {
 }
 
 // A browser follows a module's ordinary imports from top to bottom, and then runs it. It starts
-// from the entry point. What it loads next isn't known, so that's taken to be the lazily imported
-// modules as they're listed, and then the rest.
-fn find_load_positions(entry: Int, imports: [List<Int>], lazy_imports: [List<Int>]) -> List<Int> {
+// from each entry point in turn. What it loads next isn't known, so that's taken to be the lazily
+// imported modules as they're listed, and then the rest.
+fn find_load_positions(
+  entries: [Int],
+  imports: [List<Int>],
+  lazy_imports: [List<Int>],
+) -> List<Int> {
   lazily_imported = lazy_imports.flat_map(targets => targets).sorted()
-  starts = [entry] + lazily_imported + List.filled_by(imports.size, number => number)
+  starts = entries + lazily_imported + List.filled_by(imports.size, number => number)
   var positions = List.filled(imports.size, 0)
 
   // allow(slow-guard): the starts are checked once, and the search visits them all anyway.

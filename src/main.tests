@@ -93,6 +93,11 @@ test "a subscription that contradicts itself is refused" {
   with_broker(() => {
     expect_refused("a", subscription("main > app; app; app*"), "the module app is listed twice")
     expect_refused("b", subscription("app"), "the entry point main isn't among the modules")
+    expect_refused(
+      "c",
+      `{"type":"subscribe","entry":"main","other_entries":["ghost"],"modules":[{"name":"main"}]}`,
+      "the entry point ghost isn't among the modules",
+    )
   })
 }
 

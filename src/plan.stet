@@ -17,7 +17,7 @@ pub fn decide(page: ImportGraph, changed: [Text]) -> Plan {
   // A preview hears nothing if it never loaded a changed file, and only then.
   claim (result is :unaffected) == not any name in changed { rules.is_loaded(page, name) }
 
-  // If any import path reaches the entry point without an accepting module, the preview reloads.
+  // If any import path reaches an entry point without an accepting module, the preview reloads.
   claim every path: List<Text> {
     if rules.is_unaccepted_path(page, changed, path) and rules.is_entry(page, path[path.size - 1]) {
       result is :reload(_)
@@ -67,7 +67,7 @@ pub fn decide(page: ImportGraph, changed: [Text]) -> Plan {
     rules.is_unaccepted_path(page, changed, path) and rules.is_dead_end(page, path[path.size - 1])
   }
 
-  // If the change reaches the entry point, that reason is a shortest path to it.
+  // If the change reaches entry points that don't accept, that reason is a shortest path to any.
   claim if result is :reload(path) { rules.is_shortest_to_entry(page, changed, path) }
 
   loaded = loaded_among(changed, page.numbers)
@@ -152,8 +152,8 @@ fn climb(page: ImportGraph, changed: [Int]) -> List<Step> {
   steps
 }
 
-// Finds a step whose change nothing can accept. The entry point comes first, since the path to it
-// tells the developer most.
+// Finds a step whose change nothing can accept. The nearest entry point comes first, since the path
+// to it tells the developer most.
 fn dead_end(page: ImportGraph, steps: [Step]) -> Int? {
   proved require every step in steps { 0 <= step.module < page.modules.size }
   claim match result {
@@ -162,10 +162,10 @@ fn dead_end(page: ImportGraph, steps: [Step]) -> Int? {
     none => every step in steps { not rules.is_dead_end(page, page.modules[step.module].name) }
   }
 
-  claim if any step in steps {
-    step.module == page.entry and not page.modules[page.entry].accepts
-  } {
-    result is some(at) and steps[at].module == page.entry
+  claim every other, step in steps {
+    if page.entries.has(step.module) and not page.modules[step.module].accepts {
+      result is some(at) and at <= other and page.entries.has(steps[at].module)
+    }
   }
 
   prove every step in steps {
@@ -175,7 +175,7 @@ fn dead_end(page: ImportGraph, steps: [Step]) -> Int? {
     stranded_is_known(page, step.module)
   }
 
-  steps.find_where(step => step.module == page.entry and not page.modules[step.module].accepts)
+  steps.find_where(step => page.entries.has(step.module) and not page.modules[step.module].accepts)
     else steps.find_where(step => not page.under_acceptors.has(step.module))
 }
 

@@ -1,8 +1,8 @@
 import ./sketch { graph_of }
 
 // Returns the plan in words, as in "patch util app".
-fn plan_for(sketch: Str, changed: Str) -> Text {
-  match decide(graph_of(sketch), changed.words().map(word => copy word)) {
+fn plan_for(sketch: Str, changed: Str, entries: Str = "main") -> Text {
+  match decide(graph_of(sketch, entries), changed.words().map(word => copy word)) {
     :unaffected => "unaffected"
     :patch(modules) => "patch {modules.join(" ")}"
     :reload(path) => "reload {path.join(" ")}"
@@ -85,6 +85,30 @@ test "the entry point may accept" {
 
 test "an accepting module that imports the entry point doesn't stand in for it" {
   expect plan_for("main > app util; app* > main; util", "util") == "reload util main"
+}
+
+test "a second entry point reloads the page, unless it accepts" {
+  sketch = "main > app; app* > chat; chat > util; util"
+  expect plan_for(sketch, "util", entries: "main chat") == "reload util chat"
+  expect plan_for(sketch, "util") == "patch util chat app"
+
+  accepting = "main > app; app* > chat; chat* > util; util"
+  expect plan_for(accepting, "util", entries: "main chat") == "patch util chat"
+}
+
+test "a reload names the nearest entry point that doesn't accept" {
+  sketch = "main > nav; nav > util; chat > util; util"
+  expect plan_for(sketch, "util", entries: "main chat main chat") == "reload util chat"
+  expect plan_for(sketch, "util") == "reload util nav main"
+
+  accepting = "main > nav; nav > util; chat* > util; util"
+  expect plan_for(accepting, "util", entries: "main chat") == "reload util nav main"
+}
+
+test "entry points load in turn, and before any lazy module" {
+  sketch = "main* > ~b; b > a; a > b; one* > a; two* > b"
+  expect plan_for(sketch, "a", entries: "main one two") == "patch b a main one two"
+  expect plan_for(sketch, "a", entries: "main two one") == "patch a b main two one"
 }
 
 test "each module appears once, despite circles and repeats" {

@@ -208,10 +208,10 @@ proof fn climb_is_shortest(
   require is_whole_climb(page, changed, loaded, steps), 0 <= end < steps.size
   require path.size == depth(steps, end) + 1,
     path[path.size - 1] == page.modules[steps[end].module].name
-  require if any step in steps {
-    step.module == page.entry and not page.modules[page.entry].accepts
-  } {
-    steps[end].module == page.entry
+  require every at, step in steps {
+    if page.entries.has(step.module) and not page.modules[step.module].accepts {
+      end <= at and page.entries.has(steps[end].module)
+    }
   }
 
   claim rules.is_shortest_to_entry(page, changed, path)
@@ -223,6 +223,12 @@ proof fn climb_is_shortest(
     }
   } by {
     climb_keeps_up(page, changed, loaded, steps, other, other.size - 1)
+
+    // The other path may end at another entry point, but the climb reached that one no sooner.
+    if steps.find_where(step => page.numbers.get(other[other.size - 1]) == step.module)
+        is some(at) {
+      depth_rises(page, loaded, steps, end, at)
+    }
   }
 }
 

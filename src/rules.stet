@@ -3,7 +3,9 @@ import ./imports { ImportGraph, Via }
 
 pub spec fn is_loaded(page: ImportGraph, name: Str) -> Bool { page.numbers.has(name) }
 
-pub spec fn is_entry(page: ImportGraph, name: Str) -> Bool { page.numbers.get(name) == page.entry }
+pub spec fn is_entry(page: ImportGraph, name: Str) -> Bool {
+  page.numbers.get(name) is some(number) and page.entries.has(number)
+}
 
 pub spec fn accepts(page: ImportGraph, name: Str) -> Bool {
   page.numbers.get(name) is some(number) and page.modules[number].accepts
@@ -21,7 +23,7 @@ pub spec fn is_unaccepted_path(page: ImportGraph, changed: [Text], path: [Text])
     and every at in 1..path.size { is_importer(page, path[at], path[at - 1], :any_import) }
 }
 
-// If an unaccepted path reaches the entry point, this one does too, and none is shorter.
+// If an unaccepted path reaches an entry point, this one does too, and none is shorter.
 pub spec fn is_shortest_to_entry(page: ImportGraph, changed: [Text], path: [Text]) -> Bool {
   every other: List<Text> {
     if is_unaccepted_path(page, changed, other) and is_entry(page, other[other.size - 1]) {

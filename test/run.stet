@@ -44,11 +44,12 @@ fn Client.expect_line(edit self, expected: Str) {
   }
 }
 
-fn Client.subscribe(edit self, modules: List<Module>) {
+fn Client.subscribe(edit self, modules: List<Module>, other_entries: List<Text> = []) {
   @send(
     json.object()
       .put("type", "subscribe")
       .put("entry", modules[0].name)
+      .put("other_entries", other_entries)
       .put("modules", modules)
       .finish()
   )
@@ -132,6 +133,15 @@ fn check_both_lists(port: net.Port) {
   preview.expect_line(patch(watcher.publish(names), names + ["main"]))
 }
 
+// Every module is an entry point, and only the last doesn't accept.
+fn check_most_entries(port: net.Port) {
+  var watcher = Client(port), preview = Client(port)
+  names = numbers(200_000)  // This nearly fills a line.
+  last = names[names.size - 1]
+  preview.subscribe(names.map(name => Module { name, accepts: name != last }), other_entries: names)
+  preview.expect_line(reload(watcher.publish(names), [last]))
+}
+
 // The most imports and the most changed files that fit in a line.
 fn check_longest_lists(port: net.Port) {
   var watcher = Client(port), preview = Client(port)
@@ -198,6 +208,7 @@ fn main() {
     check_deepest_graph(port)
     check_deepest_lazy_graph(port)
     check_both_lists(port)
+    check_most_entries(port)
     check_longest_lists(port)
     check_long_name(port)
     check_line_limit(port)
