@@ -1,12 +1,7 @@
 # Notes
 
 ## Open questions
-- **What if a change climbs to a module that the entry point doesn't lead to?** SPEC.md names two
-  ends for a climb: an accepting module and the entry point. A loaded module may have neither above
-  it, as a second script on the page does. Nothing can take its replacement, so the preview reloads.
-- **Does a module accept its own replacement, or that of chosen imports?** Its own. It's rerun when
-  it or something below it changes, and its importers are left alone. That goes for the entry point
-  too.
+None.
 
 ## Rules that must always hold
 1. A preview that never loaded a changed file hears nothing.

@@ -41,9 +41,11 @@ up to 8 MiB.
 | `publish` | `changed` | These files have changed. |
 
 A module has a `name`, which is that of its file. It may have `imports`, in the order of its source,
-`lazy_imports` for those that it loads on demand, and `"accepts":true` if it can be replaced without
-rerunning its importers. A name in both lists is an ordinary import. Names are compared exactly, so
-use absolute paths if several projects share a broker.
+and `lazy_imports`, which it loads on demand. A name in both lists is an ordinary import. Names are
+compared exactly, so use absolute paths if several projects share a broker.
+
+With `"accepts":true`, a module accepts its own replacement. It's rerun when it or something below
+it changes, and its importers are left alone.
 
 A page with several scripts lists its further entry points in `other_entries`, in the order in which
 they run after `entry`. Every rule about the entry point holds for each of them: it has to be among
@@ -68,6 +70,10 @@ in turn, then from each lazily imported module in the order of `modules`, and th
 that order. The broker can't know which lazy module really loaded first, so list them as they began
 to load.
 
+**A preview should discard the modules that nothing uses any more,** and leave them out when it
+subscribes again. A change that reaches a loaded module with nothing above it to accept reloads the
+page.
+
 **A watcher should read each receipt before it closes.** If it doesn't, the broker still publishes
 the whole lines that it can read, but the system may discard some, above all from a long burst.
 
@@ -77,6 +83,7 @@ the whole lines that it can read, but the system may discard some, above all fro
 
 The broker looks at the later batches again with the new graph, so a notice may be repeated. An
 older `since` misses nothing, but may bring a reload for a save that the preview already has.
+There's no request for just the latest batch's number.
 
 Rerunning a patch can change what a module imports or accepts. If it does, subscribe again, with the
 patch's `batch` as `since`. A preview whose connection ends should reload.
