@@ -90,20 +90,24 @@ patch's `batch` as `since`. A preview whose connection ends should reload.
 
 ## What's proved, and what's tested
 **The decision.** These are proved for every graph and every batch (src/plan.stet, in the terms of
-src/rules.stet):
+src/rules.stet). An import may be lazy, except where it's called ordinary.
 - A preview hears nothing if it never loaded a changed file, and only then.
-- It reloads if an import path with no accepting module reaches the entry point, or reaches a module
+- It reloads if an import path with no accepting module reaches an entry point, or reaches a module
   with no accepting one anywhere above it, and only then.
-- A reload names one of those paths. If any reaches the entry point, it names a shortest that does.
+- A reload names one of those paths. If any reaches an entry point, it names a shortest that does.
 - A patch has every changed module that's loaded, and every importer up to the nearest accepting
   modules. It has nothing else, and each module appears once.
-- A module reruns before one that it imports only if they're on a circle within the patch. Even then
-  the import is one that accepts, unless they're on a circle where nothing does.
-- A circle where nothing accepts reruns in the order that the broker worked out for the page's load.
-  Working out that order is only tested.
+- A module reruns after each one that it leads to within the patch, unless that one leads back to
+  it there. The same holds of ordinary imports alone.
+- A module reruns before one of its ordinary imports only if they're on a circle of ordinary imports
+  within the patch. Even then the import is one that accepts, unless they're on such a circle where
+  nothing does.
+- A circle of ordinary imports where nothing accepts reruns in the order that the broker worked out
+  for the page's load. Working out that order is only tested.
 - Deciding always ends, and never panics. That leaves out running out of memory or time.
 
-It's also proved that the graph has just the modules and imports of the subscription.
+It's also proved that the graph has just the modules, imports and entry points of the subscription,
+and that just the imports listed in `imports` are ordinary.
 
 **The delivery.** These are proved of each connection (src/session.stet, src/talk.stet and
 src/history.stet):
@@ -114,9 +118,9 @@ src/history.stet):
 - Each line that the connection hands over is answered as it came, and none after a refusal.
 - A published batch keeps its files and the number on its receipt until it's forgotten, and the
   oldest are forgotten first.
-- A subscription is accepted unless it lists a module twice, lacks its entry point or has a `since`
-  that's out of range. A new preview's place is the latest batch. Subscribing again keeps that place
-  or goes back to `since`, and the receipt says where it is.
+- A subscription is accepted unless it lists a module twice, lacks one of its entry points or has a
+  `since` that's out of range. A new preview's place is the latest batch. Subscribing again keeps
+  that place or goes back to `since`, and the receipt says where it is.
 
 These proofs stop where a line is handed to the connection, and where the shared history is read and
 changed. They don't say that a connection's task ever gets to run, or that it doesn't panic outside
@@ -124,16 +128,16 @@ the decision. All the proofs take the claims of Stet's own libraries as given, s
 sorts and its JSON.
 
 **Only tested:**
-- The order in which a page loaded. A model that loads as a browser does when no import is lazy, and
-  tries every path, checks that and each decision on all pages of three modules, and on random
-  larger ones.
+- The order in which a page loaded. A model that loads by the rule above, and tries every path,
+  checks that and each decision on pages of three modules and on random larger ones, with and
+  without lazy imports and further entry points.
 - That a save wakes each preview, which then reads the right number for the latest batch, and that a
   stuck preview holds up nobody else. The tests include clients that act at once, stall or leave,
   and random sessions that are checked against a plain list of the saves.
 - That a save becomes just one batch, and is published even if its sender can't be answered.
 - That subscribing on both sides of a load brings just the saves made during it.
-- The names in the JSON, reading what clients write by hand, and sending an error and closing the
-  connection after a refusal.
+- The names in the JSON, reading what clients write by hand, and what follows a refusal: an error
+  that gives the right reason, and closing the connection.
 - The 60-second limits, how much history is kept, a full broker, and shutting down.
 - The largest messages, such as a circle of 220,000 modules, through the built program.
 

@@ -67,7 +67,7 @@ pub fn decide(page: ImportGraph, changed: [Text]) -> Plan {
     rules.is_unaccepted_path(page, changed, path) and rules.is_dead_end(page, path[path.size - 1])
   }
 
-  // If the change reaches entry points that don't accept, that reason is a shortest path to any.
+  // If the change reaches any entry point unaccepted, that reason is a shortest path to one.
   claim if result is :reload(path) { rules.is_shortest_to_entry(page, changed, path) }
 
   loaded = loaded_among(changed, page.numbers)
