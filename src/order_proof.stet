@@ -98,15 +98,6 @@ proof fn chain_leads(
 proof fn ordinary_chain_leads(page: ImportGraph, among: [Text], from: Str, to: Str) {
   require rules.leads_to(page, among, from, to, :ordinary_import)
   claim rules.leads_to(page, among, from, to, :any_import)
-
-  prove every chain: rules.Chain {
-    if rules.is_chain(page, chain.names, from, to, :ordinary_import)
-        and every name in chain.names { among.has(name) } {
-      rules.leads_to(page, among, from, to, :any_import)
-    }
-  } by {
-    chain_leads(page, among, chain, from, to, :any_import)
-  }
 }
 
 // A route through nodes is a chain of their modules.
@@ -306,7 +297,6 @@ proof fn circles_stay_as_loaded(
   claim rules.has_circles_as_loaded(page, rerun)
 
   plain = rules.not_accepting(page, rerun)
-  prove are_targets(page, modules, plain, true) and are_targets(page, modules, plain, false)
   prove every at, later in rerun {
     every before in 0..at {
       if rules.leads_to(page, plain, rerun[before], later, :ordinary_import)
