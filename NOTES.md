@@ -5,13 +5,16 @@ None.
 
 ## Rules that must always hold
 1. A preview that never loaded a changed file hears nothing.
-2. If any import path from a changed file, lazy or not, reaches any entry point without an accepting
-   module, the preview reloads.
-3. I never lose a preview's state for nothing: it reloads only if some path has no module to accept
-   the change, and a patch stops at the nearest accepting modules.
-4. A patch leaves no old code running: it has every changed module, and every importer on the way up
-   to the accepting ones.
-5. Each module appears once in a patch, even when imports form a circle.
+2. If any import path from a changed file, lazy or not, reaches any entry point with no accepting
+   module and no accepted import, the preview reloads.
+3. I never lose a preview's state for nothing: it reloads only if some path has nothing to accept
+   the change, and a patch stops at the nearest accepting modules and accepted imports. A module
+   that a change reaches only by its accepted imports isn't rerun, and is never the reason for a
+   reload.
+4. A patch leaves no old code running: it reruns every changed module. Unless a rerun module accepts
+   its own replacement, each of its importers is either rerun or handed the new version, and never
+   both.
+5. Each module is rerun once in a patch, even when imports form a circle.
 6. A module reruns after each one that it leads to within the patch, lazily or not, unless that one
    leads back to it. It never reruns before one of its ordinary imports, unless the two are on a
    circle of ordinary imports within the patch.
@@ -20,6 +23,13 @@ None.
 
 ## Other rules
 - An import of a module that isn't listed is ignored, whether it's lazy or ordinary.
+- A name in `accepted_imports` is ignored unless the module imports it and it's listed. Repeats are
+  harmless.
+- A leftover module doesn't reload the page if any importer has it, or one above it, as an accepted
+  import. On a circle, that importer may be the leftover module itself, which is then rerun.
+- A module that isn't rerun gets one handover, with its rerun accepted imports in the order of
+  `rerun`, apart from those that accept their own replacement. Handovers come in the order in which
+  their receivers loaded.
 - A subscription is refused if it lists a module twice, or doesn't list one of its entry points.
   The error names the first that's missing.
 - A request with an unknown member is refused, and so is a whole batch if one name isn't valid
@@ -29,7 +39,8 @@ None.
 - A preview gets at most one notice for a batch with each subscription, and batches aren't merged.
 - After a patch or a reload, the broker goes on using the same graph until the preview subscribes
   again.
-- A reload gives a shortest path to any entry point that doesn't accept, if the change reaches one.
+- A reload's path never goes through an accepted import. It's a shortest such path to any entry
+  point that doesn't accept, if the change reaches one.
 - An empty batch gets a number. One connection may both subscribe and publish.
 - If a client leaves or stays stuck with batches unanswered, those that can still be read are
   published, up to the first line that's unfinished or isn't a request.
