@@ -4,9 +4,10 @@ import graph { Graph }
 // A module as a preview describes it. Its name is that of its file.
 pub data Module {
   name: Text,
-  imports: List<Text> = [],       // in the order of the source
-  lazy_imports: List<Text> = [],  // those that it loads on demand
-  accepts: Bool = false,          // whether it can be replaced without rerunning its importers
+  imports: List<Text> = [],           // in the order of the source
+  lazy_imports: List<Text> = [],      // those that it loads on demand
+  accepts: Bool = false,              // whether it can be replaced without rerunning its importers
+  accepted_imports: List<Text> = [],  // those whose new versions it can take while it keeps running
 }
 
 // Which imports count. A name that's in both of a module's lists is an ordinary import.
@@ -14,6 +15,11 @@ pub type Via = any_import | ordinary_import
 
 pub spec fn Module.has_import(self, name: Str, via: Via) -> Bool {
   @imports.has(name) or via is :any_import and @lazy_imports.has(name)
+}
+
+// Naming a module in `accepted_imports` doesn't make it an import.
+pub spec fn Module.accepts_import(self, name: Str) -> Bool {
+  @has_import(name, :any_import) and @accepted_imports.has(name)
 }
 
 pub type InvalidGraph = listed_twice(Text) | entry_not_loaded(Text)
@@ -26,12 +32,13 @@ pub type ImportGraph {
   pub readonly imports: List<List<Int>>,
   pub readonly lazy_imports: List<List<Int>>,
   pub readonly importers: List<List<Int>>,  // lazy or not
+  pub readonly accepted: Set<(Int, Int)>,   // each accepted import, as (importer, imported)
   pub readonly under_acceptors: Set<Int>,   // the accepting modules, and all that they lead to
   pub readonly load_positions: List<Int>,   // how many modules ran before each, at page load
 }
   claim is_numbering(@numbers, @modules) and every entry in @entries { 0 <= entry < @modules.size }
   claim are_imports(@imports, @modules, :ordinary_import) and are_importers(@importers, @modules)
-  claim are_lazy_imports(@lazy_imports, @modules)
+  claim are_lazy_imports(@lazy_imports, @modules) and are_accepted(@accepted, @modules)
   claim @load_positions.size == @modules.size
   claim covers_acceptors(@under_acceptors, @modules)
   claim descends_from_acceptors(@under_acceptors.keys(), @modules)
@@ -48,6 +55,12 @@ pub spec fn does_import(modules: [Module], importer: Int, imported: Int, via: Vi
   0 <= importer < modules.size
     and 0 <= imported < modules.size
     and modules[importer].has_import(modules[imported].name, via)
+}
+
+pub spec fn does_accept(modules: [Module], importer: Int, imported: Int) -> Bool {
+  0 <= importer < modules.size
+    and 0 <= imported < modules.size
+    and modules[importer].accepts_import(modules[imported].name)
 }
 
 pub spec fn are_imports(imports: [List<Int>], modules: [Module], via: Via) -> Bool {
@@ -72,6 +85,14 @@ pub spec fn are_importers(importers: [List<Int>], modules: [Module]) -> Bool {
   importers.size == modules.size and every imported, list in importers {
     every importer: Int {
       list.has(importer) == does_import(modules, importer, imported, :any_import)
+    }
+  }
+}
+
+pub spec fn are_accepted(accepted: Set<(Int, Int)>, modules: [Module]) -> Bool {
+  every importer: Int {
+    every imported: Int {
+      accepted.has((importer, imported)) == does_accept(modules, importer, imported)
     }
   }
 }
@@ -113,6 +134,7 @@ pub fn ImportGraph.new(entry_names: [Text], take modules: List<Module>) -> Impor
   lazy_imports = modules.map(module => lazily_loaded(module, numbers))
   all_imports = List.filled_by(modules.size, number => imports[number] + lazy_imports[number])
   importers = find_importers(all_imports)
+  accepted = find_accepted(modules, numbers, all_imports)
   under_acceptors = find_under_acceptors(modules, all_imports)
   load_positions = find_load_positions(entries.keys(), imports, lazy_imports)
   ImportGraph {
@@ -122,6 +144,7 @@ pub fn ImportGraph.new(entry_names: [Text], take modules: List<Module>) -> Impor
     imports,
     lazy_imports,
     importers,
+    accepted,
     under_acceptors,
     load_positions,
   }
@@ -210,6 +233,26 @@ fn find_importers(imports: [List<Int>]) -> List<List<Int>> {
   }
 
   importers
+}
+
+fn find_accepted(
+  modules: [Module],
+  numbers: Map<Text, Int>,
+  imports: [List<Int>],
+) -> Set<(Int, Int)> {
+  proved require is_numbering(numbers, modules) and are_imports(imports, modules, :any_import)
+  claim are_accepted(result, modules)
+
+  var accepted = Set<(Int, Int)>()
+  for importer, module in modules {
+    if module.accepted_imports.is_empty() { continue }
+    named = Set.of(loaded_among(module.accepted_imports, numbers))
+    for imported in imports[importer] {
+      if named.has(imported) { accepted.add((importer, imported)) }
+    }
+  }
+
+  accepted
 }
 
 fn find_under_acceptors(modules: [Module], imports: [List<Int>]) -> Set<Int> {

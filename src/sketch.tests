@@ -2,16 +2,20 @@
 import ./imports { ImportGraph, Module }
 
 // In "main > app util; app* > util; util", main imports app and util, and app accepts. In
-// "main > ~help", the import is lazy.
+// "main > ~help", the import is lazy. In "main > +app +~help", both imports are accepted.
 pub fn modules_of(sketch: Str) -> List<Module> {
   sketch.split(';').map(part => {
     (head, imported) = part.cut('>')
-    names = (imported else "").words().map(word => copy word)
+    words = (imported else "").words().list()
+    names = words.map(word => copy word.trim_prefix("+"))
     Module {
       name: head.trim().trim_suffix("*"),
       imports: names.filter(name => not name.starts_with("~")),
       lazy_imports: names.filter_map(name => copy try name.strip_prefix("~")),
       accepts: head.contains("*"),
+      accepted_imports: words.filter_map(
+        word => copy (try word.strip_prefix("+")).trim_prefix("~")
+      ),
     }
   })
 }
