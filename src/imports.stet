@@ -33,7 +33,7 @@ pub type ImportGraph {
   pub readonly lazy_imports: List<List<Int>>,
   pub readonly importers: List<List<Int>>,  // lazy or not
   pub readonly accepted: Set<(Int, Int)>,   // each accepted import, as (importer, imported)
-  pub readonly under_acceptors: Set<Int>,   // the accepting modules, and all that they lead to
+  pub readonly under_acceptors: Set<Int>,   // those that accept or are accepted, and all below
   pub readonly load_positions: List<Int>,   // how many modules ran before each, at page load
 }
   claim is_numbering(@numbers, @modules) and every entry in @entries { 0 <= entry < @modules.size }
@@ -97,10 +97,17 @@ pub spec fn are_accepted(accepted: Set<(Int, Int)>, modules: [Module]) -> Bool {
   }
 }
 
-// The set has every accepting module, and every import of a module that it has.
+// The module accepts its own replacement, or one of its importers accepts it.
+pub spec fn is_accepted(modules: [Module], number: Int) -> Bool {
+  0 <= number < modules.size
+    and (modules[number].accepts
+      or any importer in 0..modules.size { does_accept(modules, importer, number) })
+}
+
+// The set has every accepted module, and every import of a module that it has.
 pub spec fn covers_acceptors(set: Set<Int>, modules: [Module]) -> Bool {
-  (every number, module in modules {
-    if module.accepts { set.has(number) }
+  (every number in 0..modules.size {
+    if is_accepted(modules, number) { set.has(number) }
   })
     and every importer in set {
       every imported in 0..modules.size {
@@ -109,11 +116,11 @@ pub spec fn covers_acceptors(set: Set<Int>, modules: [Module]) -> Bool {
     }
 }
 
-// Each module in the list accepts, or is imported by an earlier one.
+// Each module in the list is accepted, or is imported by an earlier one.
 pub spec fn descends_from_acceptors(list: [Int], modules: [Module]) -> Bool {
   every at, number in list {
     0 <= number < modules.size
-      and (modules[number].accepts
+      and (is_accepted(modules, number)
         or any earlier in 0..at { does_import(modules, list[earlier], number, :any_import) })
   }
 }
@@ -135,7 +142,7 @@ pub fn ImportGraph.new(entry_names: [Text], take modules: List<Module>) -> Impor
   all_imports = List.filled_by(modules.size, number => imports[number] + lazy_imports[number])
   importers = find_importers(all_imports)
   accepted = find_accepted(modules, numbers, all_imports)
-  under_acceptors = find_under_acceptors(modules, all_imports)
+  under_acceptors = find_under_acceptors(modules, all_imports, accepted)
   load_positions = find_load_positions(entries.keys(), imports, lazy_imports)
   ImportGraph {
     modules,
@@ -255,8 +262,12 @@ fn find_accepted(
   accepted
 }
 
-fn find_under_acceptors(modules: [Module], imports: [List<Int>]) -> Set<Int> {
-  proved require are_imports(imports, modules, :any_import)
+fn find_under_acceptors(
+  modules: [Module],
+  imports: [List<Int>],
+  accepted: Set<(Int, Int)>,
+) -> Set<Int> {
+  proved require are_imports(imports, modules, :any_import) and are_accepted(accepted, modules)
   claim covers_acceptors(result, modules) and descends_from_acceptors(result.keys(), modules)
 
   var acceptors = List<Int>()
@@ -270,7 +281,8 @@ fn find_under_acceptors(modules: [Module], imports: [List<Int>]) -> Set<Int> {
     if module.accepts { acceptors.push(number) }
   }
 
-  graph.reachable(acceptors, number => imports[number])
+  starts = acceptors + accepted.map(((_, imported)) => imported)
+  graph.reachable(starts, number => imports[number])
 }
 
 // A browser follows a module's ordinary imports from top to bottom, and then runs it. It starts

@@ -140,6 +140,55 @@ test "a second script that doesn't accept isn't rerun, though an accepting modul
   })
 }
 
+test "a patch has handovers only if there are any" {
+  with_broker(() => {
+    line = `{"type":"subscribe","entry":"main","modules":[`
+      + `{"name":"main","imports":["store","view"]},`
+      + `{"name":"store","imports":["reducer"],"accepted_imports":["reducer"]},`
+      + `{"name":"reducer","imports":["slice"]},`
+      + `{"name":"view","imports":["store"],"accepts":true},`
+      + `{"name":"slice"}]}`
+    expect send("preview", line) == [subscribed(0)]
+    for file in ["slice", "view", "store"] { _ = publish([file]) }
+    expect receive("preview") == [
+      `{"type":"patch","batch":1,"rerun":["slice","reducer"],`
+        + `"handovers":[{"to":"store","modules":["reducer"]}]}`,
+      `{"type":"patch","batch":2,"rerun":["view"]}`,
+      reload(3, ["store", "main"]),
+    ]
+  })
+}
+
+test "handovers are sent in the order in which their receivers loaded" {
+  with_broker(() => {
+    sketch = "main > store +app; app > reducer; store > +reducer +slice; reducer > slice; slice"
+    _ = subscribe("preview", sketch)
+    _ = publish(["slice"])
+    expect receive("preview") == [
+      `{"type":"patch","batch":1,"rerun":["slice","reducer","app"],"handovers":`
+        + `[{"to":"store","modules":["slice","reducer"]},{"to":"main","modules":["app"]}]}`,
+    ]
+  })
+}
+
+test "accepting what isn't imported does nothing, and a leftover module may accept an import" {
+  with_broker(() => {
+    var modules = modules_of(
+      "main > store; store > reducer; reducer > slice; slice; old > +form; form > field; field"
+    )
+    modules[1].accepted_imports = ["slice", "ghost", "slice"]
+    line = json.encode(Request.subscribe(Subscribe { entry: "main", modules }))
+    expect send("preview", line) == [subscribed(0)]
+    for file in ["slice", "ghost", "field", "old"] { _ = publish([file]) }
+    expect receive("preview") == [
+      reload(1, ["slice", "reducer", "store", "main"]),
+      `{"type":"patch","batch":3,"rerun":["field","form"],`
+        + `"handovers":[{"to":"old","modules":["form"]}]}`,
+      reload(4, ["old"]),
+    ]
+  })
+}
+
 test "a preview hears of each batch since it subscribed, in order, and of none before" {
   with_broker(() => {
     _ = publish(["app"])

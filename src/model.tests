@@ -105,7 +105,8 @@ fn World.check(self) {
       expect to_entry.is_empty() or to_entry.has(path)
       expect to_entry.all(other => path.size <= other.size)
     }
-    :patch(rerun) => {
+    :patch(rerun, handovers) => {
+      expect handovers.is_empty()
       expect not loaded.is_empty() and forcing.is_empty()
       expect rerun.sorted() == Set.of(paths.flat_map(path => path)).keys().sorted()
       @check_order(rerun)

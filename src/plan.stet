@@ -1,13 +1,14 @@
 // Decides what a batch of changed files means for one preview.
 part plan_proof
 
-import ./imports { ImportGraph, does_import, loaded_among }
+import ./handover { Handover, handovers_after }
+import ./imports { ImportGraph, does_accept, does_import, loaded_among }
 import ./order { rerun_order }
 import ./rules
 
-// A patch lists the modules to rerun, in order. A reload has the path that forced it, which leads
-// from a changed file up through its importers.
-pub type Plan = unaffected | patch(List<Text>) | reload(List<Text>)
+// A patch lists the modules to rerun, and then the handovers, each in order. A reload has the path
+// that forced it, which leads from a changed file up through its importers.
+pub type Plan = unaffected | patch(List<Text>, List<Handover>) | reload(List<Text>)
 
 pub fn decide(page: ImportGraph, changed: [Text]) -> Plan {
   // There's always a decision, whatever circles the imports form.
@@ -17,14 +18,14 @@ pub fn decide(page: ImportGraph, changed: [Text]) -> Plan {
   // A preview hears nothing if it never loaded a changed file, and only then.
   claim (result is :unaffected) == not any name in changed { rules.is_loaded(page, name) }
 
-  // If any import path reaches an entry point without an accepting module, the preview reloads.
+  // If a path with no accepting module and no accepted import reaches an entry point, it reloads.
   claim every path: List<Text> {
     if rules.is_unaccepted_path(page, changed, path) and rules.is_entry(page, path[path.size - 1]) {
       result is :reload(_)
     }
   }
 
-  // So it does if a path reaches a module that has no accepting one anywhere above it.
+  // So it does if a path reaches a module that has nothing to accept it anywhere above.
   claim every path: List<Text> {
     if rules.is_unaccepted_path(page, changed, path)
         and rules.is_stranded(page, path[path.size - 1]) {
@@ -32,12 +33,12 @@ pub fn decide(page: ImportGraph, changed: [Text]) -> Plan {
     }
   }
 
-  // A patch leaves no old code running, and has each module once.
-  claim if result is :patch(rerun) { rules.is_enough(page, changed, rerun) }
-  claim if result is :patch(rerun) { rules.has_no_repeats(rerun) }
+  // A patch reruns every importer that can't take a new version, and each module once.
+  claim if result is :patch(rerun, _) { rules.is_enough(page, changed, rerun) }
+  claim if result is :patch(rerun, _) { rules.has_no_repeats(rerun) }
 
-  // It goes no further than the nearest accepting modules: any list that's enough has all of it.
-  claim if result is :patch(rerun) {
+  // It goes no further than the nearest that accept: any list that's enough has all of it.
+  claim if result is :patch(rerun, _) {
     every other: List<Text> {
       if rules.is_enough(page, changed, other) {
         every name in rerun { other.has(name) }
@@ -46,17 +47,20 @@ pub fn decide(page: ImportGraph, changed: [Text]) -> Plan {
   }
 
   // A module reruns after what it leads to, lazily or not, unless they form a circle.
-  claim if result is :patch(rerun) { rules.has_dependencies_first(page, rerun, :any_import) }
+  claim if result is :patch(rerun, _) { rules.has_dependencies_first(page, rerun, :any_import) }
 
   // A circle is broken first at its lazy imports, so only one of ordinary imports can have a module
   // pick up the old version of something that it imports as it runs.
-  claim if result is :patch(rerun) { rules.has_dependencies_first(page, rerun, :ordinary_import) }
-  claim if result is :patch(rerun) {
+  claim if result is :patch(rerun, _) {
+    rules.has_dependencies_first(page, rerun, :ordinary_import)
+  }
+
+  claim if result is :patch(rerun, _) {
     rules.has_imports_first(page, rerun) and rules.has_circles_as_loaded(page, rerun)
   }
 
   // It has only loaded modules, and no dead end.
-  claim if result is :patch(rerun) {
+  claim if result is :patch(rerun, _) {
     every name in rerun {
       rules.is_loaded(page, name) and not rules.is_dead_end(page, name)
     }
@@ -94,15 +98,16 @@ pub fn decide(page: ImportGraph, changed: [Text]) -> Plan {
 
   prove every name in rerun { not rules.is_dead_end(page, name) }
   proof paths_end_well(page, changed, rerun)
-  :patch(rerun)
+  handovers = handovers_after(page, rerun)
+  :patch(rerun, handovers)
 }
 
 // A module that the climb reached, and the position of the step that led to it. A changed module
 // has no such step.
 data Step { module: Int, from: Int? }
 
-// Finds the changed modules and their importers, nearest first, and goes no higher than a module
-// that accepts.
+// Finds the changed modules and their importers, nearest first. It goes no higher than a module
+// that accepts, and through no accepted import.
 fn climb(page: ImportGraph, changed: [Int]) -> List<Step> {
   proved require every module in changed { 0 <= module < page.modules.size }
   claim is_justified(page, changed, result) and rules.has_no_repeats(modules_in(result))
@@ -140,8 +145,11 @@ fn climb(page: ImportGraph, changed: [Int]) -> List<Step> {
         invariant has_importers(page, modules_in(steps), at)
         invariant is_nearest_first(page, changed, steps)
           and every step in steps { origin(step) <= at }
-        invariant every other in page.importers[module][..done] { seen.has(other) }
+        invariant every other in page.importers[module][..done] {
+          seen.has(other) or page.accepted.has((other, module))
+        }
 
+        if page.accepted.has((importer, module)) { continue }
         if seen.add(importer) { steps.push(Step { module: importer, from: at }) }
       }
     }

@@ -1,10 +1,13 @@
 import ./sketch { graph_of }
 
-// Returns the plan in words, as in "patch util app".
+// Returns the plan in words, as in "patch util app", or with a handover "patch util; app < util".
 fn plan_for(sketch: Str, changed: Str, entries: Str = "main") -> Text {
   match decide(graph_of(sketch, entries), changed.words().map(word => copy word)) {
     :unaffected => "unaffected"
-    :patch(modules) => "patch {modules.join(" ")}"
+    :patch(modules, handovers) => {
+      handed = handovers.map(handover => "; {handover.to} < {handover.modules.join(" ")}")
+      "patch {modules.join(" ")}{handed.join("")}"
+    }
     :reload(path) => "reload {path.join(" ")}"
   }
 }
@@ -119,4 +122,55 @@ test "a module that the entry point doesn't lead to needs an accepting one too" 
   expect plan_for("main; widget* > util; util", "util") == "patch util widget"
   expect plan_for("main > app; app* > util; stray > util; util", "util") == "reload util stray"
   expect plan_for("main; a > b; b > a", "a") == "reload a"
+}
+
+test "a store is handed its new reducer, and reloads only for its own file" {
+  sketch = "main > store view; store > +reducer; reducer > slice; view* > store; slice"
+  expect plan_for(sketch, "slice") == "patch slice reducer; store < reducer"
+  expect plan_for(sketch, "store") == "reload store main"
+}
+
+test "a change still climbs through an import that isn't accepted" {
+  sketch = "main > store; store > +reducer config; reducer > config util; config; util"
+  expect plan_for(sketch, "util") == "patch util reducer; store < reducer"
+  expect plan_for(sketch, "config") == "reload config store main"
+}
+
+test "an accepting module keeps running if a change reaches it only by an accepted import" {
+  sketch = "main > app; app* > +theme title; title > color; theme > color; color"
+  expect plan_for(sketch, "theme") == "patch theme; app < theme"
+  expect plan_for(sketch, "title") == "patch title app"
+  expect plan_for(sketch, "color") == "patch color theme title app"
+  expect plan_for(sketch, "theme app") == "patch theme app"
+}
+
+test "the entry point is handed an import, unless that accepts its own replacement" {
+  expect plan_for("main > +app; app > util; util", "util") == "patch util app; main < app"
+  expect plan_for("main > +app; app* > util; util", "util") == "patch util app"
+}
+
+test "the store has its new reducer before main has the new app" {
+  sketch = "main > store +app; app > reducer; store > +reducer +slice; reducer > slice; slice"
+  expect plan_for(sketch, "slice") == "patch slice reducer app; store < slice reducer; main < app"
+}
+
+test "a lazy import may be accepted, but accepting an entry point doesn't prevent a reload" {
+  sketch = "main > +chat +util nav +~page; nav > util; chat; util; page"
+  expect plan_for(sketch, "page", entries: "main chat") == "patch page; main < page"
+  expect plan_for(sketch, "chat", entries: "main chat") == "reload chat"
+  expect plan_for(sketch, "util", entries: "main chat") == "reload util nav main"
+}
+
+test "an accepted import stops a climb around a circle, but is no place to break one" {
+  sketch = "main* > store; store > +reducer; reducer > slice; slice > store"
+  expect plan_for(sketch, "slice") == "patch slice reducer; store < reducer"
+  expect plan_for(sketch, "store") == "patch slice reducer store main"
+}
+
+test "a leftover module reloads the page unless an importer accepts it, or one above it" {
+  expect plan_for("main; old > +form; form > field; field", "old") == "reload old"
+  expect plan_for("main; old > +form field; form > field; field", "field") == "reload field old"
+  expect plan_for("main > +util; stray > util; util", "util") == "reload util stray"
+  expect plan_for("main; old > +form; form > old", "old") == "patch form old"
+  expect plan_for("main; old > +old", "old") == "patch old"
 }

@@ -1,5 +1,6 @@
 // The messages on the wire. Each is one line of JSON, whose member "type" says which it is.
 import json { Json }
+import ./handover { Handover }
 import ./imports { InvalidGraph, Module }
 
 pub const max_line_size = 8 << 20
@@ -30,9 +31,12 @@ pub type Message =
 pub Message is Json { tag = :member("type") }
 
 pub data Receipt { batch: Int }
-pub data Patch { batch: Int, rerun: List<Text> }
 pub data Reload { batch: Int, path: List<Text> }
 pub data Problem { reason: Text }
+
+// A patch with no handovers leaves that member out.
+pub data Patch { batch: Int, rerun: List<Text>, handovers: List<Handover> = [] }
+pub Patch is Json { omits_defaults = true }
 
 // An unknown member is refused, since a misspelled one would otherwise change nothing, silently.
 pub fn parse(line: [u8]) -> Request fails Problem {

@@ -15,12 +15,25 @@ pub spec fn is_importer(page: ImportGraph, importer: Str, imported: Str, via: Vi
   page.numbers.get(importer) is some(number) and page.modules[number].has_import(imported, via)
 }
 
-// The path leads from a changed module up through its importers, and nothing on it accepts.
+pub spec fn accepts_import(page: ImportGraph, importer: Str, imported: Str) -> Bool {
+  page.numbers.get(importer) is some(number) and page.modules[number].accepts_import(imported)
+}
+
+// The module accepts its own replacement, or one of its importers accepts it.
+pub spec fn is_accepted(page: ImportGraph, name: Str) -> Bool {
+  accepts(page, name) or any module in page.modules { module.accepts_import(name) }
+}
+
+// The path leads from a changed module up through its importers. It has no accepting module, and no
+// accepted import.
 pub spec fn is_unaccepted_path(page: ImportGraph, changed: [Text], path: [Text]) -> Bool {
   path.size > 0
     and changed.has(path[0])
     and (every name in path { is_loaded(page, name) and not accepts(page, name) })
-    and every at in 1..path.size { is_importer(page, path[at], path[at - 1], :any_import) }
+    and every at in 1..path.size {
+      is_importer(page, path[at], path[at - 1], :any_import)
+        and not accepts_import(page, path[at], path[at - 1])
+    }
 }
 
 // If an unaccepted path reaches an entry point, this one does too, and none is shorter.
@@ -32,14 +45,16 @@ pub spec fn is_shortest_to_entry(page: ImportGraph, changed: [Text], path: [Text
   }
 }
 
-// After rerunning these modules, nothing is left that holds on to old code.
+// After rerunning these modules, only an importer that can take a new version holds on to old code.
 pub spec fn is_enough(page: ImportGraph, changed: [Text], rerun: [Text]) -> Bool {
   (every name in changed {
     if is_loaded(page, name) { rerun.has(name) }
   })
     and every name in rerun {
       accepts(page, name) or every module in page.modules {
-        if module.has_import(name, :any_import) { rerun.has(module.name) }
+        if module.has_import(name, :any_import) {
+          rerun.has(module.name) or module.accepts_import(name)
+        }
       }
     }
 }
@@ -54,12 +69,12 @@ pub spec fn is_chain(page: ImportGraph, names: [Text], from: Str, to: Str, via: 
     and every at in 1..names.size { is_importer(page, names[at - 1], names[at], via) }
 }
 
-// No module accepts here or anywhere above.
+// No module accepts or is accepted, here or anywhere above.
 pub spec fn is_stranded(page: ImportGraph, name: Str) -> Bool {
   opaque
   every chain: Chain {
     if chain.names.size > 0 and is_chain(page, chain.names, chain.names[0], name, :any_import) {
-      not accepts(page, chain.names[0])
+      not is_accepted(page, chain.names[0])
     }
   }
 }

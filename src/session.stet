@@ -160,7 +160,7 @@ fn tell(edit connection: Connection, page: ImportGraph, number: Int) {
 fn notice(page: ImportGraph, batch: Int, changed: [Text]) -> Message? {
   match take plan.decide(page, changed) {
     :unaffected => none
-    :patch(rerun) => Message.patch(Patch { batch, rerun })
+    :patch(rerun, handovers) => Message.patch(Patch { batch, rerun, handovers })
     :reload(path) => Message.reload(Reload { batch, path })
   }
 }
@@ -169,7 +169,10 @@ spec fn is_notice(line: [u8], batch: Int, decided: Plan) -> Bool {
   any message: Message {
     protocol.is_line_of(line, message) and match decided {
       :unaffected => false
-      :patch(rerun) => message is :patch(sent) and sent.batch == batch and sent.rerun == rerun
+      :patch(rerun, handovers) => message is :patch(sent)
+        and sent.batch == batch
+        and sent.rerun == rerun
+        and sent.handovers == handovers
       :reload(path) => message is :reload(sent) and sent.batch == batch and sent.path == path
     }
   }
