@@ -1,5 +1,6 @@
 // Checks plans against a slow model, which tries every import path and calls nothing of the code's.
 import random
+import ./handover { Handover }
 import ./imports { ImportGraph, Module }
 import ./plan
 
@@ -11,14 +12,23 @@ fn World.module(self, name: Str) -> read Module? { @modules.first_where(each => 
 
 fn World.accepts(self, name: Str) -> Bool { @module(name)?.accepts == true }
 
+fn has_import(module: Module, name: Str) -> Bool {
+  module.imports.has(name) or module.lazy_imports.has(name)
+}
+
+fn takes(module: Module, name: Str) -> Bool {
+  has_import(module, name) and module.accepted_imports.has(name)
+}
+
 // Returns every way to go on up from a path, without repeating a module. If `stops` is set, no path
-// goes past an accepting module.
+// goes past an accepting module, or through an accepted import.
 fn World.paths_up(self, path: List<Text>, stops: Bool) -> List<List<Text>> {
   top = path[path.size - 1]
   var paths: List<List<Text>> = [path]
   if stops and @accepts(top) { return paths }
   for module in @modules {
-    if (module.imports.has(top) or module.lazy_imports.has(top)) and not path.has(module.name) {
+    if stops and takes(module, top) { continue }
+    if has_import(module, top) and not path.has(module.name) {
       paths.append(@paths_up(path + [module.name], stops))
     }
   }
@@ -32,7 +42,9 @@ fn World.above(self, name: Str, stops: Bool) -> List<Text> {
 
 fn World.is_dead_end(self, name: Str) -> Bool {
   if @accepts(name) { return false }
-  @entries.has(name) or not @above(name, stops: false).any(other => @accepts(other))
+  @entries.has(name) or not @above(name, stops: false).any(other => {
+    @accepts(other) or @modules.any(importer => takes(importer, other))
+  })
 }
 
 // Loads a module as a browser does: its ordinary imports from top to bottom, and then itself.
@@ -62,7 +74,13 @@ fn World.without_lazy_imports(self) -> World {
 }
 
 fn World.check_order(self, rerun: [Text]) {
-  patched = World { ..self, modules: @modules.filter(module => rerun.has(module.name)) }
+  // Here an accepted import is an import like any other.
+  stale = @modules.filter(module => rerun.has(module.name))
+  patched = World {
+    ..self,
+    modules: stale.map(module => Module { ..module, accepted_imports: [] }),
+  }
+
   ordinary = patched.without_lazy_imports()
   loaded = @load_order()
   for at, name in rerun {
@@ -90,6 +108,24 @@ fn World.check_order(self, rerun: [Text]) {
   }
 }
 
+fn World.check_handovers(self, rerun: [Text], handovers: [Handover]) {
+  replaced = rerun.filter(name => not @accepts(name))
+  var expected = List<Handover>()
+  for to in @load_order() {
+    receiver = @module(to) else panic("it's loaded")
+    modules = replaced.filter(name => takes(receiver, name))
+    if not rerun.has(to) and not modules.is_empty() { expected.push(Handover { to, modules }) }
+
+    // No old code is left running.
+    for name in replaced {
+      is_handed = handovers.any(handover => handover.to == to and handover.modules.has(name))
+      if has_import(receiver, name) { expect rerun.has(to) != is_handed }
+    }
+  }
+
+  expect handovers == expected
+}
+
 fn World.check(self) {
   loaded = @changed.filter(name => @module(name) is not none)
   paths = loaded.flat_map(name => @paths_up([name], stops: true))
@@ -106,10 +142,10 @@ fn World.check(self) {
       expect to_entry.all(other => path.size <= other.size)
     }
     :patch(rerun, handovers) => {
-      expect handovers.is_empty()
       expect not loaded.is_empty() and forcing.is_empty()
       expect rerun.sorted() == Set.of(paths.flat_map(path => path)).keys().sorted()
       @check_order(rerun)
+      @check_handovers(rerun, handovers)
     }
   }
 }
@@ -152,10 +188,44 @@ test "so does every such page with lazy imports, or with several entry points" {
   }
 }
 
+test "so does every such page with accepted imports" {
+  entries: List<Text> = each(["m0"], ["m0", "m1"])
+  for kinds in 0..729 {
+    var modules = List.filled_by(3, index => Module { name: "m{index}" }), digits = kinds
+    for (from, to) in [(0, 1), (0, 2), (1, 0), (1, 2), (2, 0), (2, 1)] {
+      if digits % 3 > 0 { modules[from].imports.push("m{to}") }
+      if digits % 3 == 2 { modules[from].accepted_imports.push("m{to}") }
+      digits /= 3
+    }
+
+    for acceptors in 0..8 {
+      for edit module in modules { module.accepts = names_in(acceptors).has(module.name) }
+      for changed in 0..8 {
+        World { modules, changed: names_in(changed), entries }.check()
+      }
+    }
+  }
+}
+
+// Checks the page as it is, and then with some of its imports accepted. Each list of those also has
+// a name that may be a repeat, the module's own, or of one that isn't imported or isn't loaded.
+fn World.check_with_accepted_imports(self, edit rng: random.Rng) {
+  @check()
+
+  var variant = copy self
+  for edit module in variant.modules {
+    module.accepted_imports = (module.imports + module.lazy_imports).filter(_ => rng.below(3) == 0)
+    module.accepted_imports.push("m{rng.below(@modules.size + 1)}")
+    rng.shuffle(edit module.accepted_imports)
+  }
+
+  variant.check()
+}
+
 // Checks the page as it is, then with some of its imports made lazy or put in both lists, and then
 // with more entry points too, which may repeat.
 fn World.check_with_variants(self, edit rng: random.Rng) {
-  @check()
+  @check_with_accepted_imports(edit rng)
 
   var variant = copy self
   for edit module in variant.modules {
@@ -164,10 +234,10 @@ fn World.check_with_variants(self, edit rng: random.Rng) {
       module.imports.filter(name => not module.lazy_imports.has(name) or rng.below(4) == 0)
   }
 
-  variant.check()
+  variant.check_with_accepted_imports(edit rng)
   for _ in 0..2 {
     variant.entries.push(@modules[rng.below(@modules.size)].name)
-    variant.check()
+    variant.check_with_accepted_imports(edit rng)
   }
 }
 
