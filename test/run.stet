@@ -14,9 +14,12 @@ data Module {
   imports: List<Text> = [],
   lazy_imports: List<Text> = [],
   accepts: Bool = false,
+  accepted_imports: List<Text> = [],
 }
 
 Module is Json { omits_defaults = true }
+
+data Handover is Json { to: Text, modules: List<Text> }
 
 type Client { socket: net.Conn, unread: List<u8> = [] }
 
@@ -63,8 +66,9 @@ fn Client.publish(edit self, changed: List<Text>) -> Int {
   json.parse(@receive()).at("batch").int()
 }
 
-fn patch(batch: Int, rerun: List<Text>) -> Text {
-  json.object().put("type", "patch").put("batch", batch).put("rerun", rerun).finish()
+fn patch(batch: Int, rerun: List<Text>, handovers: List<Handover> = []) -> Text {
+  line = json.object().put("type", "patch").put("batch", batch).put("rerun", rerun)
+  if handovers.is_empty() { line.finish() } else { line.put("handovers", handovers).finish() }
 }
 
 fn reload(batch: Int, path: List<Text>) -> Text {
@@ -165,6 +169,51 @@ fn check_long_name(port: net.Port) {
   preview.expect_line(patch(watcher.publish(imports), imports + [name]))
 }
 
+fn accepting_all(name: Str, imports: [Text]) -> Module {
+  Module { name, imports, accepted_imports: imports }
+}
+
+// One module, with a long name, is handed all the others.
+fn check_longest_handover(port: net.Port) {
+  var watcher = Client(port), preview = Client(port)
+  to = "x".repeat(1 << 20)
+  names = numbers(180_000)  // This nearly fills a line.
+  preview.subscribe([accepting_all(to, names)] + names.map(name => Module { name }))
+  preview.expect_line(patch(watcher.publish(names), names, [Handover { to, modules: names }]))
+}
+
+// Each receiver accepts the same imports, whose names are single letters.
+fn check_most_handovers(port: net.Port, receivers: Size, letters: Str) {
+  var watcher = Client(port), preview = Client(port)
+  imports = letters.char_list().map(letter => "{letter}")
+  names = numbers(receivers)
+  modules = names.map(name => accepting_all(name, imports)) + imports.map(name => Module { name })
+  handovers = names.map(to => Handover { to, modules: imports })
+  for _ in 0..2 {
+    preview.subscribe(modules)
+    preview.expect_line(patch(watcher.publish(imports), imports, handovers))
+  }
+}
+
+// Each module of a circle accepts the next, so a save reruns only what was saved.
+fn check_deepest_accepted_graph(port: net.Port) {
+  size = 125_000  // This nearly fills a line.
+  var watcher = Client(port), preview = Client(port)
+  preview.subscribe(
+    ring(size, entry_accepts: false).map(each => accepting_all(each.name, each.imports))
+  )
+  saved = numbers(size)[1..].reversed()
+  preview.expect_line(patch(watcher.publish(saved), saved, [Handover { to: "0", modules: ["1"] }]))
+}
+
+// The most repeats of an accepted import that fit in a line.
+fn check_longest_accepted_lists(port: net.Port) {
+  var watcher = Client(port), preview = Client(port)
+  names: List<Text> = List.filled(max_line_size / 6 - 100, "")
+  preview.subscribe([accepting_all("main", names), Module { name: "" }])
+  preview.expect_line(patch(watcher.publish(names), [""], [Handover { to: "main", modules: [""] }]))
+}
+
 fn check_line_limit(port: net.Port) {
   var watcher = Client(port)
   longest = `{"type":"publish","changed":[]}`.pad_end(max_line_size)
@@ -211,6 +260,11 @@ fn main() {
     check_most_entries(port)
     check_longest_lists(port)
     check_long_name(port)
+    check_longest_handover(port)
+    check_most_handovers(port, 140_000, "a")  // This nearly fills a line, and so does the next.
+    check_most_handovers(port, 17_900, "abcdefghijklmnopqrstuvwxyzABCDEFGHIJKLMNOPQRSTUVWXYZ")
+    check_deepest_accepted_graph(port)
+    check_longest_accepted_lists(port)
     check_line_limit(port)
     check_hasty_watcher(port)
   })
