@@ -17,7 +17,7 @@ pub const options: listener.Options = listener.Options {
   files_per_connection: 0,
   memory_per_connection: 8 << 20,  // about the graph of a page with 5,000 modules
 
-  // A line's graph takes up to 19 times its size, and a preview holds two as it subscribes again.
+  // A preview holds two graphs as it subscribes again, which can take 60 times a line's size.
   limits: tasks.Limits { cpu: :per_slice(10s), memory: 64 * max_line_size },
 }
 

@@ -158,6 +158,24 @@ fn check_longest_lists(port: net.Port) {
   }
 }
 
+// Two graphs of the most modules come nearest to a connection's limit on memory.
+fn check_most_modules(port: net.Port) {
+  var watcher = Client(port), preview = Client(port)
+
+  // '#' to '~'
+  symbols = List.filled_by(92, i => Char(u8(35 + i))).filter(symbol => symbol != '\\')
+  base = symbols.size
+  modules = List.filled_by(555_000, i => Module {  // This nearly fills a line.
+    name: "{symbols[i / base / base]}{symbols[i / base % base]}{symbols[i % base]}",
+  })
+
+  entry = modules[0].name
+  for _ in 0..2 {
+    preview.subscribe(modules)
+    preview.expect_line(reload(watcher.publish([entry]), [entry]))
+  }
+}
+
 // A graph mustn't take memory for a name's size times the number of its imports.
 fn check_long_name(port: net.Port) {
   var watcher = Client(port), preview = Client(port)
@@ -259,6 +277,7 @@ fn main() {
     check_both_lists(port)
     check_most_entries(port)
     check_longest_lists(port)
+    check_most_modules(port)
     check_long_name(port)
     check_longest_handover(port)
     check_most_handovers(port, 140_000, "a")  // This nearly fills a line, and so does the next.
