@@ -252,9 +252,24 @@ fn find_accepted(
 
   var accepted = Set<(Int, Int)>()
   for importer, module in modules {
+    invariant every from: Int {
+      every to: Int {
+        accepted.has((from, to)) == (from < importer and does_accept(modules, from, to))
+      }
+    }
+
     if module.accepted_imports.is_empty() { continue }
     named = Set.of(loaded_among(module.accepted_imports, numbers))
-    for imported in imports[importer] {
+    prove every to in imports[importer] { named.has(to) == does_accept(modules, importer, to) }
+    for at, imported in imports[importer] {
+      invariant every from: Int {
+        every to: Int {
+          accepted.has((from, to))
+            == (does_accept(modules, from, to)
+              and (from < importer or from == importer and imports[importer][..at].has(to)))
+        }
+      }
+
       if named.has(imported) { accepted.add((importer, imported)) }
     }
   }
@@ -281,7 +296,9 @@ fn find_under_acceptors(
     if module.accepts { acceptors.push(number) }
   }
 
-  starts = acceptors + accepted.map(((_, imported)) => imported)
+  starts = acceptors + accepted.keys().map(((_, imported)) => imported)
+  prove every pair in accepted.keys() { does_accept(modules, pair.0, pair.1) }
+  prove every number in starts { is_accepted(modules, number) }
   graph.reachable(starts, number => imports[number])
 }
 

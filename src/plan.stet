@@ -2,7 +2,7 @@
 part plan_proof
 
 import ./handover { Handover, handovers_after }
-import ./imports { ImportGraph, does_accept, does_import, loaded_among }
+import ./imports { ImportGraph, does_accept, does_import, is_accepted, loaded_among }
 import ./order { rerun_order }
 import ./rules
 
@@ -46,6 +46,16 @@ pub fn decide(page: ImportGraph, changed: [Text]) -> Plan {
     }
   }
 
+  // So a module that a change reaches only by its accepted imports keeps running.
+  claim if result is :patch(rerun, _) { rules.has_reason_to_rerun(page, changed, rerun) }
+
+  // It's handed the new versions, so a patch leaves no old code running.
+  claim if result is :patch(rerun, handovers) { rules.leaves_no_old_code(page, rerun, handovers) }
+  claim if result is :patch(rerun, handovers) {
+    rules.hands_over_what_is_due(page, rerun, handovers)
+      and rules.has_receivers_as_loaded(page, handovers)
+  }
+
   // A module reruns after what it leads to, lazily or not, unless they form a circle.
   claim if result is :patch(rerun, _) { rules.has_dependencies_first(page, rerun, :any_import) }
 
@@ -79,7 +89,9 @@ pub fn decide(page: ImportGraph, changed: [Text]) -> Plan {
   if steps.is_empty() { return :unaffected }
   prove steps[0].from is none and loaded.has(steps[0].module)
   if dead_end(page, steps) is some(at) {
-    path = names_of(page, path_to(steps, at))
+    modules = path_to(steps, at)
+    path = names_of(page, modules)
+    prove every next in 1..modules.size { climbs(page, modules[next - 1], modules[next]) }
     prove rules.is_unaccepted_path(page, changed, path)
     proof climb_is_shortest(page, changed, loaded, steps, at, path)
     return :reload(path)
@@ -98,7 +110,9 @@ pub fn decide(page: ImportGraph, changed: [Text]) -> Plan {
 
   prove every name in rerun { not rules.is_dead_end(page, name) }
   proof paths_end_well(page, changed, rerun)
+  proof climb_has_reasons(page, changed, loaded, steps, rerun)
   handovers = handovers_after(page, rerun)
+  proof handovers_are_enough(page, changed, rerun, handovers)
   :patch(rerun, handovers)
 }
 

@@ -1,25 +1,32 @@
 // What the climb keeps true, and why the rules for a plan follow from that.
 part of plan
 
-// Each step is a changed module, or imports an earlier step's module, which doesn't accept.
+// A change to the one module goes on up to the other.
+spec fn climbs(page: ImportGraph, imported: Int, importer: Int) -> Bool {
+  does_import(page.modules, importer, imported, :any_import)
+    and not does_accept(page.modules, importer, imported)
+    and not page.modules[imported].accepts
+}
+
+// Each step is a changed module, or one that a change climbs to from an earlier step.
 spec fn is_justified(page: ImportGraph, changed: [Int], steps: [Step]) -> Bool {
   every at, step in steps {
     0 <= step.module < page.modules.size and match step.from {
       none => changed.has(step.module)
-      some(from) => 0 <= from < at
-        and does_import(page.modules, step.module, steps[from].module, :any_import)
-        and not page.modules[steps[from].module].accepts
+      some(from) => 0 <= from < at and climbs(page, steps[from].module, step.module)
     }
   }
 }
 
 spec fn modules_in(steps: [Step]) -> [Int] { steps.map(step => step.module) }
 
-// Each of the first `count` modules accepts, or has all of its importers in the list.
+// Each of the first `count` modules accepts, or has in the list all importers that don't accept it.
 spec fn has_importers(page: ImportGraph, modules: [Int], count: Int) -> Bool {
   every at, module in modules {
     if at < count and 0 <= module < page.modules.size and not page.modules[module].accepts {
-      every importer in page.importers[module] { modules.has(importer) }
+      every importer in page.importers[module] {
+        modules.has(importer) or page.accepted.has((importer, module))
+      }
     }
   }
 }
@@ -31,10 +38,7 @@ spec fn is_nearest_first(page: ImportGraph, changed: [Int], steps: [Step]) -> Bo
   every at, step in steps {
     (if changed.has(step.module) { step.from is none }) and every earlier in 0..at {
       origin(steps[earlier]) <= origin(step)
-        and if does_import(page.modules, step.module, steps[earlier].module, :any_import)
-            and not page.modules[steps[earlier].module].accepts {
-              origin(step) <= earlier
-            }
+        and if climbs(page, steps[earlier].module, step.module) { origin(step) <= earlier }
     }
   }
 }
@@ -88,6 +92,33 @@ proof fn climb_is_needed(
   }
 }
 
+proof fn climb_has_reasons(
+  page: ImportGraph,
+  changed: [Text],
+  loaded: [Int],
+  steps: [Step],
+  rerun: [Text],
+) {
+  require is_justified(page, loaded, steps), rules.has_no_repeats(modules_in(steps))
+  require rules.has_names_of(page, rerun, modules_in(steps))
+  require every number in loaded {
+    any name in changed { page.numbers.get(name) == number }
+  }
+
+  claim rules.has_reason_to_rerun(page, changed, rerun)
+}
+
+proof fn handovers_are_enough(
+  page: ImportGraph,
+  changed: [Text],
+  rerun: [Text],
+  handovers: [Handover],
+) {
+  require rules.is_enough(page, changed, rerun),
+    rules.hands_over_what_is_due(page, rerun, handovers)
+  claim rules.leaves_no_old_code(page, rerun, handovers)
+}
+
 proof fn enough_has_path(page: ImportGraph, changed: [Text], rerun: [Text], path: [Text], at: Int) {
   require rules.is_enough(page, changed, rerun), rules.is_unaccepted_path(page, changed, path)
   require 0 <= at < path.size
@@ -121,10 +152,10 @@ proof fn stranded_is_known(page: ImportGraph, module: Int) {
     prove every chain: rules.Chain {
       if chain.names.size > 0
           and rules.is_chain(page, chain.names, chain.names[0], name, :any_import) {
-        not rules.accepts(page, chain.names[0])
+        not rules.is_accepted(page, chain.names[0])
       }
     } by {
-      if rules.accepts(page, chain.names[0]) {
+      if rules.is_accepted(page, chain.names[0]) {
         chain_is_covered(page, chain.names, chain.names.size - 1)
       }
     }
@@ -132,7 +163,9 @@ proof fn stranded_is_known(page: ImportGraph, module: Int) {
 }
 
 proof fn chain_is_covered(page: ImportGraph, names: [Text], end: Int) {
-  require 0 <= end < names.size, rules.accepts(page, names[0]), rules.is_loaded(page, names[end])
+  require 0 <= end < names.size,
+    rules.is_accepted(page, names[0]),
+    rules.is_loaded(page, names[end])
   require every at in 1..names.size {
     rules.is_importer(page, names[at - 1], names[at], :any_import)
   }
@@ -149,7 +182,7 @@ proof fn has_acceptor_above(page: ImportGraph, at: Int) {
 
   list = page.under_acceptors.keys()
   name = page.modules[list[at]].name
-  if page.modules[list[at]].accepts {
+  if is_accepted(page.modules, list[at]) {
     chain_rescues(page, rules.Chain { names: [name] }, name)
   } else {
     prove every earlier in 0..at {
@@ -171,7 +204,7 @@ proof fn import_is_not_stranded(page: ImportGraph, importer: Text, imported: Tex
   prove every chain: rules.Chain {
     if chain.names.size > 0
         and rules.is_chain(page, chain.names, chain.names[0], importer, :any_import)
-        and rules.accepts(page, chain.names[0]) {
+        and rules.is_accepted(page, chain.names[0]) {
       not rules.is_stranded(page, imported)
     }
   } by {
@@ -180,7 +213,7 @@ proof fn import_is_not_stranded(page: ImportGraph, importer: Text, imported: Tex
 }
 
 proof fn chain_rescues(page: ImportGraph, chain: rules.Chain, name: Str) {
-  require chain.names.size > 0, rules.accepts(page, chain.names[0])
+  require chain.names.size > 0, rules.is_accepted(page, chain.names[0])
   require rules.is_chain(page, chain.names, chain.names[0], name, :any_import)
   claim not rules.is_stranded(page, name)
 }
@@ -251,6 +284,8 @@ proof fn climb_keeps_up(
   if end > 0 {
     climb_keeps_up(page, changed, loaded, steps, path, end - 1)
     if steps.find_where(step => page.numbers.get(path[end - 1]) == step.module) is some(below) {
+      prove page.numbers.get(path[end]) is some(number)
+        and climbs(page, steps[below].module, number)
       prove page.numbers.get(path[end]) is some(number) and modules_in(steps).has(number)
       prove every at, step in steps {
         if page.numbers.get(path[end]) == step.module { depth(steps, at) <= end }

@@ -1,4 +1,5 @@
 // The terms in which the rules for a plan are stated. They go by names, as a preview does.
+import ./handover { Handover }
 import ./imports { ImportGraph, Via }
 
 pub spec fn is_loaded(page: ImportGraph, name: Str) -> Bool { page.numbers.has(name) }
@@ -57,6 +58,64 @@ pub spec fn is_enough(page: ImportGraph, changed: [Text], rerun: [Text]) -> Bool
         }
       }
     }
+}
+
+// Each module's own file changed, or a change came up to it by an import that it doesn't accept.
+pub spec fn has_reason_to_rerun(page: ImportGraph, changed: [Text], rerun: [Text]) -> Bool {
+  every name in rerun {
+    changed.has(name) or any below in rerun {
+      below != name
+        and not accepts(page, below)
+        and is_importer(page, name, below, :any_import)
+        and not accepts_import(page, name, below)
+    }
+  }
+}
+
+// Unless a rerun module accepts, each of its importers is rerun or is handed it, and never both.
+pub spec fn leaves_no_old_code(page: ImportGraph, rerun: [Text], handovers: [Handover]) -> Bool {
+  every name in rerun {
+    accepts(page, name) or every module in page.modules {
+      if module.has_import(name, :any_import) {
+        rerun.has(module.name)
+          != any handover in handovers { handover.to == module.name and handover.modules.has(name) }
+      }
+    }
+  }
+}
+
+// What's due to a module that keeps running: its accepted imports, in the order in which they're
+// rerun, apart from those that accept their own replacement.
+pub spec fn due_to(page: ImportGraph, receiver: Str, rerun: [Text]) -> [Text] {
+  rerun.filter(name => accepts_import(page, receiver, name) and not accepts(page, name))
+}
+
+// Each module that isn't rerun is handed what's due to it, if anything is. There's no other
+// handover.
+pub spec fn hands_over_what_is_due(
+  page: ImportGraph,
+  rerun: [Text],
+  handovers: [Handover],
+) -> Bool {
+  (every handover in handovers {
+    not rerun.has(handover.to)
+      and handover.modules.size > 0
+      and handover.modules == due_to(page, handover.to, rerun)
+  })
+    and every module in page.modules {
+      if not rerun.has(module.name) and due_to(page, module.name, rerun).size > 0 {
+        any handover in handovers { handover.to == module.name }
+      }
+    }
+}
+
+// No module gets two handovers, and they come in the order in which their receivers loaded.
+pub spec fn has_receivers_as_loaded(page: ImportGraph, handovers: [Handover]) -> Bool {
+  every at, later in handovers {
+    every earlier in handovers[..at] {
+      later.to != earlier.to and not loaded_before(page, later.to, earlier.to)
+    }
+  }
 }
 
 // In a chain, each module imports the next.
