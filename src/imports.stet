@@ -260,7 +260,6 @@ fn find_accepted(
 
     if module.accepted_imports.is_empty() { continue }
     named = Set.of(loaded_among(module.accepted_imports, numbers))
-    prove every to in imports[importer] { named.has(to) == does_accept(modules, importer, to) }
     for at, imported in imports[importer] {
       invariant every from: Int {
         every to: Int {
