@@ -25,11 +25,8 @@ None.
 - An import of a module that isn't listed is ignored, whether it's lazy or ordinary.
 - A name in `accepted_imports` is ignored unless the module imports it and it's listed. Repeats are
   harmless.
-- A leftover module doesn't reload the page if any importer has it, or one above it, as an accepted
-  import. On a circle, that importer may be the leftover module itself, which is then rerun.
-- A module that isn't rerun gets one handover, with its rerun accepted imports in the order of
-  `rerun`, apart from those that accept their own replacement. Handovers come in the order in which
-  their receivers loaded.
+- A leftover module on a circle is above itself. So if it accepts its import on that circle, a save
+  of its own file reruns the circle, and doesn't reload the page.
 - A subscription is refused if it lists a module twice, or doesn't list one of its entry points.
   The error names the first that's missing.
 - A request with an unknown member is refused, and so is a whole batch if one name isn't valid

@@ -47,6 +47,9 @@ compared exactly, so use absolute paths if several projects share a broker.
 With `"accepts":true`, a module accepts its own replacement. It's rerun when it or something below
 it changes, and its importers are left alone.
 
+With `accepted_imports`, a module lists those of its imports whose new versions it can take while it
+keeps running. See [Accepting an import](#accepting-an-import).
+
 A page with several scripts lists its further entry points in `other_entries`, in the order in which
 they run after `entry`. Every rule about the entry point holds for each of them: it has to be among
 the modules, and unless it accepts, a change that reaches it reloads the page. Repeats are harmless.
@@ -55,7 +58,7 @@ the modules, and unless it accepts, a change that reaches it reloads the page. R
 |-|-|-|
 | `subscribed` | `batch` | You'll hear of the batches after this one that concern you. |
 | `published` | `batch` | Your batch has this number. They count up from 1. |
-| `patch` | `batch`, `rerun` | Rerun these modules, in this order. |
+| `patch` | `batch`, `rerun`, and `handovers` if there are any | Rerun these modules, in this order. Then carry out the handovers. |
 | `reload` | `batch`, `path` | Reload, because nothing accepts on this path up from a changed file. |
 | `error` | `reason` | This connection is closing. |
 
@@ -72,7 +75,7 @@ to load.
 
 **A preview should discard the modules that nothing uses any more,** and leave them out when it
 subscribes again. A change that reaches a loaded module with nothing above it to accept reloads the
-page.
+page. An importer counts as accepting if it has that module, or one above it, as an accepted import.
 
 **A watcher should read each receipt before it closes.** If it doesn't, the broker still publishes
 the whole lines that it can read, but the system may discard some, above all from a long burst.
@@ -88,26 +91,67 @@ There's no request for just the latest batch's number.
 Rerunning a patch can change what a module imports or accepts. If it does, subscribe again, with the
 patch's `batch` as `since`. A preview whose connection ends should reload.
 
+## Accepting an import
+A store holds the page's state, and can take a new reducer without losing it. It says so like this:
+
+```json
+{"type":"subscribe","entry":"main","modules":[
+  {"name":"main","imports":["store","view"]},
+  {"name":"store","imports":["reducer"],"accepted_imports":["reducer"]},
+  {"name":"reducer","imports":["slice"]},
+  {"name":"view","imports":["store"],"accepts":true},
+  {"name":"slice"}]}
+```
+
+Once that's sent, as one line, a save of slice brings:
+
+```json
+{"type":"patch","batch":1,"rerun":["slice","reducer"],"handovers":[{"to":"store","modules":["reducer"]}]}
+```
+
+**A preview carries out the handovers in order, after it has rerun everything.** For each, it gives
+the new versions of `modules` to the module `to`, which it doesn't rerun. Here it might call a
+function of the store's that swaps in the reducer and keeps the state.
+
+A change doesn't climb through an accepted import, ordinary or lazy, but it still climbs to every
+other importer. If it reaches the store by another import, or the store's own file changed, the
+store is rerun or the page reloads, as for any module. Accepting an entry point doesn't prevent the
+reload when a change reaches it. In the order of `rerun`, and of loading, an accepted import is an
+import like any other.
+
+A module that isn't rerun gets one handover, with each of its accepted imports that is, in the order
+of `rerun`. One that accepts its own replacement is handed to nobody. Handovers come in the order in
+which their receivers ran when the page loaded.
+
 ## What's proved, and what's tested
 **The decision.** These are proved for every graph and every batch (src/plan.stet, in the terms of
 src/rules.stet). An import may be lazy, except where it's called ordinary.
 - A preview hears nothing if it never loaded a changed file, and only then.
-- It reloads if an import path with no accepting module reaches an entry point, or reaches a module
-  with no accepting one anywhere above it, and only then.
+- It reloads if an import path with no accepting module and no accepted import reaches an entry
+  point, or reaches a module with no accepting module and no accepted import anywhere above it, and
+  only then.
 - A reload names one of those paths. If any reaches an entry point, it names a shortest that does.
-- A patch has every changed module that's loaded, and every importer up to the nearest accepting
-  modules. It has nothing else, and each module appears once.
+- A patch reruns every changed module that's loaded, and every importer up to the nearest accepting
+  modules and accepted imports. It reruns nothing else, and each module once. So a module that a
+  change reaches only by its accepted imports isn't rerun.
+- Unless a rerun module accepts its own replacement, each of its importers is either rerun or handed
+  the new version, and never both.
+- A module that isn't rerun gets just one handover, if it has anything to take. That lists its
+  accepted imports that are rerun and don't accept their own replacement, in the order of `rerun`.
+  There are no other handovers.
 - A module reruns after each one that it leads to within the patch, unless that one leads back to
   it there. The same holds of ordinary imports alone.
 - A module reruns before one of its ordinary imports only if they're on a circle of ordinary imports
-  within the patch. Even then the import is one that accepts, unless they're on such a circle where
-  nothing does.
-- A circle of ordinary imports where nothing accepts reruns in the order that the broker worked out
-  for the page's load. Working out that order is only tested.
+  within the patch. Even then the import is one that accepts its own replacement, unless they're on
+  such a circle where none does.
+- A circle of ordinary imports where no module accepts its own replacement reruns in the order that
+  the broker worked out for the page's load. Handovers come in that order too, by their receivers.
+  Working out that order is only tested.
 - Deciding always ends, and never panics. That leaves out running out of memory or time.
 
 It's also proved that the graph has just the modules, imports and entry points of the subscription,
-and that just the imports listed in `imports` are ordinary.
+that just the imports listed in `imports` are ordinary, and that just those listed in
+`accepted_imports` are accepted.
 
 **The delivery.** These are proved of each connection (src/session.stet, src/talk.stet and
 src/history.stet):
@@ -130,16 +174,18 @@ sorts and its JSON.
 **Only tested:**
 - The order in which a page loaded. A model that loads by the rule above, and tries every path,
   checks that and each decision on pages of three modules and on random larger ones, with and
-  without lazy imports and further entry points.
+  without lazy imports, accepted imports and further entry points.
 - That a save wakes each preview, which then reads the right number for the latest batch, and that a
   stuck preview holds up nobody else. The tests include clients that act at once, stall or leave,
   and random sessions that are checked against a plain list of the saves.
 - That a save becomes just one batch, and is published even if its sender can't be answered.
 - That subscribing on both sides of a load brings just the saves made during it.
-- The names in the JSON, reading what clients write by hand, and what follows a refusal: an error
-  that gives the right reason, and closing the connection.
+- The names in the JSON, leaving out `handovers` when there are none, reading what clients write by
+  hand, and what follows a refusal: an error that gives the right reason, and closing the
+  connection.
 - The 60-second limits, how much history is kept, a full broker, and shutting down.
-- The largest messages, such as a circle of 220,000 modules, through the built program.
+- The largest messages, such as a circle of 220,000 modules or a patch with 140,000 handovers,
+  through the built program.
 
 **Checked at run time:** a line's size, and each connection's memory and processor time. A
 connection that goes over one of those, or panics, is closed, and the others carry on. Of all that,
