@@ -1,7 +1,15 @@
 # Notes
 
 ## Open questions
-None.
+1. Should an undone edit be heard? A preview subscribes with v1, is patched to v2, and then the file
+   is saved as v1 again. By the hashes alone it would hear nothing and go on running v2, against
+   rules 4 and 7. So that save counts as a change.
+2. Should the broker take a patched preview to have the batch's hash? It doesn't, since it can't
+   know what the preview fetched. Each further save of v2 reruns the module, until the preview
+   subscribes again with v2. So in rule 8, "loaded" is what the latest subscription says.
+3. Should a batch that's looked at again be skipped if a later one has the preview's hash? It isn't,
+   since the hashes differ. So two edits during a load bring a notice for the first, though the
+   preview may have loaded the second.
 
 ## Rules that must always hold
 1. A preview that never loaded a changed file hears nothing.
@@ -20,8 +28,18 @@ None.
    circle of ordinary imports within the patch.
 7. A preview never misses a save without knowing: it hears of the batches that concern it in order,
    or its connection ends. One that's stuck holds up nobody else.
+8. A file that I haven't edited since a preview loaded it is never the reason for a reload or a
+   rerun, so long as its hash is always given.
+9. One preview's hashes never change what another hears.
 
 ## Other rules
+- A file hasn't changed for a preview if the batch gives it the hash that the subscription did,
+  unless its last save since then had another hash or none. It's still rerun, handed an import or on
+  a reload's path when another file's change calls for that.
+- Batches that are looked at again after `since` go by the new subscription's hashes alone. They do
+  count as a file's last save, for the batches that follow.
+- A name in `hashes` that isn't in `changed` is ignored, and takes no room in the history. `hashes`
+  is refused if it isn't an object of strings, or has a name twice. A `hash` of null is refused too.
 - An import of a module that isn't listed is ignored, whether it's lazy or ordinary.
 - A name in `accepted_imports` is ignored unless the module imports it and it's listed. Repeats are
   harmless.
