@@ -4,17 +4,27 @@ import shared_state { SharedState, Table, Visitor }
 // Older batches are forgotten once the history takes about this many bytes.
 const max_history_size = 64 << 20
 
-// Roughly what it takes to keep a batch or a name, apart from the text.
+// Roughly what it takes to keep a batch, a name or a hash, apart from the text.
 const overhead = 64
 
 pub shared port Batches = SharedState<History>
 
-// Previews read a batch without copying it.
-pub type Batch = Frozen<List<Text>>
+// The files that a watcher reported, and the hashes that it gave for any of them.
+pub data Batch { changed: List<Text>, hashes: Map<Text, Text> }
+
+// Drops the hashes of other files, so that they take no room in the history.
+pub fn Batch.new(take changed: List<Text>, take hashes: Map<Text, Text>) -> Batch {
+  var kept = Map<Text, Text>()
+  for name in changed {
+    if hashes.swap_remove(name) is some(hash) { kept[name] = hash }
+  }
+
+  Batch { changed, hashes: kept }
+}
 
 pub type History {
   max_size: Int,
-  batches: Table<Int, Batch> = Table(),
+  batches: Table<Int, Frozen<Batch>> = Table(),  // Previews read a batch without copying it.
   size: Int = 0,
   oldest: Int = 1,
   pub readonly latest: Int = 0,
@@ -29,10 +39,14 @@ pub fn new() -> SharedState<History> {
   shared_state.new(History { max_size: max_history_size }, History.visit_tables)
 }
 
-fn size_of(batch: Batch) -> Int { overhead + batch.value.sum(file => overhead + file.size) }
+fn size_of(batch: Frozen<Batch>) -> Int {
+  var size = overhead + batch.changed.sum(file => overhead + file.size)
+  for file, hash in batch.hashes { size += 2 * overhead + file.size + hash.size }
+  size
+}
 
 // Adds a batch, and returns its number.
-pub fn History.publish(edit self, take batch: Batch) -> Int {
+pub fn History.publish(edit self, take batch: Frozen<Batch>) -> Int {
   claim result == @latest and @latest == old @latest + 1
   claim @batches.get(result) == old batch
 
@@ -61,7 +75,7 @@ pub fn History.publish(edit self, take batch: Batch) -> Int {
 }
 
 // Returns none if the batch has been forgotten, or hasn't been published yet.
-pub fn History.batch(self, number: Int) -> Batch? {
+pub fn History.batch(self, number: Int) -> Frozen<Batch>? {
   claim identical(result, @batches.get(number))
 
   @batches.get(number)

@@ -1,4 +1,4 @@
-fn batch_of(file: Str) -> Batch { Frozen.of<List<Text>>([file]) }
+fn batch_of(file: Str) -> Frozen<Batch> { Frozen.of(Batch([file], Map())) }
 
 fn History.kept(self) -> List<Int> {
   List.filled_by(@latest + 2, number => number).filter(number => @batch(number) is not none)
@@ -24,4 +24,17 @@ test "a batch that's larger than the history is kept until the next one" {
   _ = history.publish(batch_of("b"))
   _ = history.publish(batch_of("c"))
   expect history.kept() == [3, 4]
+}
+
+test "a hash takes room in the history, unless its file isn't in the batch" {
+  hashes = Map.of_pairs<Text, Text>([("b", "x".repeat(1000))])
+  var history = History { max_size: 2 * size_of(batch_of("a")) }
+  _ = history.publish(batch_of("a"))
+  _ = history.publish(Frozen.of(Batch(["c"], hashes)))
+  expect history.kept() == [1, 2]
+
+  expect size_of(Frozen.of(Batch(["b"], hashes))) > size_of(batch_of("b")) + 1000
+  _ = history.publish(Frozen.of(Batch(["b", "b"], hashes)))
+  expect history.kept() == [3]
+  expect history.batch(3)?.hashes == hashes
 }

@@ -80,6 +80,24 @@ test "a bad request closes its connection, and publishes nothing" {
   })
 }
 
+test "hashes have to be an object of strings, with no name twice" {
+  with_broker(() => {
+    start = `{"type":"publish","changed":["main"],"hashes":`
+    for at, (hashes, reason) in [
+      (`{"main":7}`, `"hashes.main": must be a string`),
+      (`{"main":"a","main":"b"}`, `"hashes.main": appears twice`),
+      (`{"ghost":"a","gh\u006fst":"a"}`, `"hashes.gh\x5cu006fst": appears twice`),
+      (`{"ghost":null}`, `"hashes.ghost": is null`),
+      (`null`, `"hashes": is null`),
+      (`[["main","a"]]`, `"hashes": must be an object`),
+    ] {
+      expect_refused("watcher-{at}", start + hashes + "}", reason)
+    }
+
+    expect send("watcher", start + `{"main":"","ghost":"g1"}}`) == [published(1)]
+  })
+}
+
 test "a preview that subscribes is told the number of the latest batch" {
   with_broker(() => {
     line = `{"type":"subscribe","entry":"main.js","modules":[{"name":"main.js"}]}`

@@ -18,7 +18,8 @@ pub data Subscribe {
   since: Int? = none,
 }
 
-pub data Publish { changed: List<Text> }
+// `hashes` may say what is in any of the files.
+pub data Publish { changed: List<Text>, hashes: Map<Text, Text> = Map() }
 
 // What the broker sends. An error is the last message on its connection.
 pub type Message =

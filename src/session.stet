@@ -3,7 +3,7 @@
 import shared_state
 import tasks
 import server/listener { Connection }
-import ./history { Batches, History, Place, place_after_subscribing }
+import ./history { Batch, Batches, History, Place, place_after_subscribing }
 import ./imports { ImportGraph, has_distinct_names, is_listed }
 import ./plan { Plan }
 import ./protocol { Message, Patch, Problem, Receipt, Reload, Request, Subscribe }
@@ -20,7 +20,9 @@ pub fn Session.new() -> Session { Session {} }
 pub fn Session.answer(edit self, take request: Request) -> Message {
   // A batch goes into the history as it came, and the receipt has its number.
   claim before History.publish(_, batch) {
-    old request is :publish(asked) and batch.value == asked.changed
+    old request is :publish(asked)
+      and batch.changed == asked.changed
+      and every name in asked.changed { batch.hashes.get(name) == asked.hashes.get(name) }
   }
 
   claim if old request is :publish(_) {
@@ -56,7 +58,7 @@ pub fn Session.answer(edit self, take request: Request) -> Message {
   }
 
   match take request {
-    :publish(batch) => :published(Receipt { batch: publish(batch.changed) })
+    :publish(files) => :published(Receipt { batch: publish(Batch(files.changed, files.hashes)) })
     :subscribe(subscription) => {
       preview = subscribe(subscription, @preview?.place)
       receipt = Receipt { batch: preview.place.heard }
@@ -109,8 +111,8 @@ pub fn Session.catch_up(edit self, edit connection: Connection) {
 
 fn latest_batch() -> Int { shared_state.read(Batches, history => history.latest) }
 
-fn publish(take changed: List<Text>) -> Int {
-  batch = Frozen.of(changed)
+fn publish(take files: Batch) -> Int {
+  batch = Frozen.of(files)
   shared_state.change(Batches, (history, tx) => {
     tx.wake_all(batch_published)
     history.publish(batch)
@@ -134,7 +136,7 @@ fn tell(edit connection: Connection, page: ImportGraph, number: Int) {
     identical(decided_for, page)
       and last History.batch(_, asked) returned some(batch)
       and asked == number
-      and changed == batch.value
+      and changed == batch.changed
   }
 
   // What's sent is that decision, with that number.
@@ -151,7 +153,7 @@ fn tell(edit connection: Connection, page: ImportGraph, number: Int) {
 
   batch = shared_state.read(Batches, history => history.batch(number))
     else fail Problem { reason: "batch {number} is too old to be remembered" }
-  if notice(page, number, batch.value) is some(message) {
+  if notice(page, number, batch.changed) is some(message) {
     connection.send(message.line())
     connection.mark_idle()
   }
