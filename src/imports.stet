@@ -1,5 +1,6 @@
 // What a preview has loaded, and which of those modules import which.
 import graph { Graph }
+import json { Json }
 
 // A module as a preview describes it. Its name is that of its file.
 pub data Module {
@@ -8,7 +9,10 @@ pub data Module {
   lazy_imports: List<Text> = [],      // those that it loads on demand
   accepts: Bool = false,              // whether it can be replaced without rerunning its importers
   accepted_imports: List<Text> = [],  // those whose new versions it can take while it keeps running
+  hash: Text? = none,                 // of its file, as the preview loaded it
 }
+
+pub Module is Json { null_is_none = false }
 
 // Which imports count. A name that's in both of a module's lists is an ordinary import.
 pub type Via = any_import | ordinary_import

@@ -2,7 +2,7 @@
 import json
 import tasks
 import server/scenarios { checkpoint, close, send_sigterm, wait, write_bytes, write_bytes_until }
-import ./protocol { Request, Subscribe }
+import ./protocol { Publish, Request, Subscribe }
 import ./sketch { modules_of }
 
 with scenarios
@@ -24,6 +24,18 @@ fn publication(changed: List<Text>) -> Text {
 
 fn publish(changed: List<Text>, watcher: Str = "watcher") -> List<Text> {
   send(watcher, publication(changed))
+}
+
+// In "main=m1 util", both files are in the batch, and main has the hash m1.
+fn rewrite(files: Str, watcher: Str = "watcher") -> List<Text> {
+  var batch = Publish { changed: [] }
+  for word in files.words() {
+    (name, given) = word.cut('=')
+    batch.changed.push(name)
+    if given is some(hash) { batch.hashes[name] = hash }
+  }
+
+  send(watcher, json.encode(Request.publish(batch)))
 }
 
 fn subscription(sketch: Str, since: Int? = none) -> Text {
@@ -204,6 +216,92 @@ test "accepting what isn't imported does nothing, and a leftover module may acce
         + `"handovers":[{"to":"old","modules":["form"]}]}`,
       reload(4, ["old"]),
     ]
+  })
+}
+
+const hashed_page =
+  "main=m1 > store view; store=s1 > +reducer; reducer=r1; view=v1* > util; util=u1"
+
+test "of the files that are saved together, only those with a new hash have changed" {
+  with_broker(() => {
+    _ = subscribe("preview", hashed_page)
+    _ = rewrite("main=m1 store=s1 reducer=r1 view=v2 util=u1")
+    expect receive("preview") == [`{"type":"patch","batch":1,"rerun":["view"]}`]
+  })
+}
+
+test "a batch that changes nothing still gets a number, and hashes are compared exactly" {
+  with_broker(() => {
+    _ = subscribe("preview", hashed_page)
+    expect rewrite("main=m1 util=u1") == [published(1)]
+    expect receive("preview").is_empty()
+    _ = rewrite("main=M1")
+    expect receive("preview") == [reload(2, ["main"])]
+  })
+}
+
+test "an unchanged module is still rerun or handed an import for another file's change" {
+  with_broker(() => {
+    _ = subscribe("preview", hashed_page)
+    _ = rewrite("util=u2 view=v1 reducer=r2 store=s1")
+    expect receive("preview") == [
+      `{"type":"patch","batch":1,"rerun":["reducer","util","view"],`
+        + `"handovers":[{"to":"store","modules":["reducer"]}]}`,
+    ]
+  })
+}
+
+test "an unchanged module may be on a reload's path, but doesn't begin it" {
+  with_broker(() => {
+    _ = subscribe("preview", hashed_page)
+    _ = rewrite("main=m1 store=s2")
+    expect receive("preview") == [reload(1, ["store", "main"])]
+  })
+}
+
+test "a file with no hash has changed, and the hash of one that isn't in the batch is ignored" {
+  with_broker(() => {
+    _ = subscribe("preview", hashed_page)
+    _ = send("watcher", `{"type":"publish","changed":["util"],"hashes":{"main":"m2","ghost":"g1"}}`)
+    _ = rewrite("main=m1")
+    expect receive("preview") == [patch(1, ["util", "view"])]
+  })
+}
+
+test "each preview is judged by its own hashes" {
+  with_broker(() => {
+    _ = subscribe("first", hashed_page)
+    _ = subscribe("second", hashed_page.replace("u1", "u2"))
+    _ = subscribe("third", "main > store view; store > +reducer; reducer; view* > util; util")
+    _ = rewrite("util=u2")
+    expect receive("first") == [patch(1, ["util", "view"])]
+    expect receive("second").is_empty()
+    expect receive("third") == [patch(1, ["util", "view"])]
+  })
+}
+
+test "batches that are looked at again go by the new subscription's hashes" {
+  with_broker(() => {
+    expect subscribe("preview", "main") == [subscribed(0)]
+    expect rewrite("store=s1") == [published(1)]
+    expect rewrite("util=u2") == [published(2)]
+    expect send("preview", subscription(hashed_page, since: 0))
+      == [subscribed(0), `{"type":"patch","batch":2,"rerun":["util","view"]}`]
+  })
+}
+
+test "the empty string is a hash like any other, and null isn't one" {
+  with_broker(() => {
+    line = `{"type":"subscribe","entry":"main","modules":[{"name":"main","hash":""}]}`
+    expect send("preview", line) == [subscribed(0)]
+    _ = subscribe("hashless", "main")
+    _ = send("watcher", `{"type":"publish","changed":["main"],"hashes":{"main":""}}`)
+    expect receive("preview").is_empty()
+    expect receive("hashless") == [reload(1, ["main"])]
+
+    _ = publish(["main"])
+    expect receive("preview") == [reload(2, ["main"])]
+    expect_refused("other", line.replace(`""`, "null"), `"modules[0].hash": is null`)
   })
 }
 

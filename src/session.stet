@@ -3,6 +3,7 @@
 import shared_state
 import tasks
 import server/listener { Connection }
+import ./edits
 import ./history { Batch, Batches, History, Place, place_after_subscribing }
 import ./imports { ImportGraph, has_distinct_names, is_listed }
 import ./plan { Plan }
@@ -153,7 +154,9 @@ fn tell(edit connection: Connection, page: ImportGraph, number: Int) {
 
   batch = shared_state.read(Batches, history => history.batch(number))
     else fail Problem { reason: "batch {number} is too old to be remembered" }
-  if notice(page, number, batch.changed) is some(message) {
+  unchanged = edits.unchanged_in(page, batch.value)
+  changed = batch.changed.filter(name => not unchanged.has(name))
+  if notice(page, number, changed) is some(message) {
     connection.send(message.line())
     connection.mark_idle()
   }

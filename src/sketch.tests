@@ -2,14 +2,17 @@
 import ./imports { ImportGraph, Module }
 
 // In "main > app util; app* > util; util", main imports app and util, and app accepts. In
-// "main > ~help", the import is lazy. In "main > +app +~help", both imports are accepted.
+// "main > ~help", the import is lazy. In "main > +app +~help", both imports are accepted. In
+// "app=a1* > util", app has the hash a1.
 pub fn modules_of(sketch: Str) -> List<Module> {
   sketch.split(';').map(part => {
     (head, imported) = part.cut('>')
     words = (imported else "").words().list()
     names = words.map(word => copy word.trim_prefix("+"))
+    (file, hash) = head.trim().trim_suffix("*").cut('=')
     Module {
-      name: head.trim().trim_suffix("*"),
+      name: file,
+      hash,
       imports: names.filter(name => not name.starts_with("~")),
       lazy_imports: names.filter_map(name => copy try name.strip_prefix("~")),
       accepts: head.contains("*"),
