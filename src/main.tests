@@ -305,6 +305,42 @@ test "the empty string is a hash like any other, and null isn't one" {
   })
 }
 
+test "undoing an edit is a change, but writing the file again after that isn't" {
+  with_broker(() => {
+    _ = subscribe("preview", hashed_page)
+    for files in [each("view=v2", "view"), "main=m1", "view=v1 main=m1", "view=v1"] {
+      _ = rewrite(files)
+    }
+
+    expect receive("preview") == [patch(1, ["view"]), patch(3, ["view"])]
+  })
+}
+
+test "an edit is a change each time it's saved, until the preview subscribes with its hash" {
+  with_broker(() => {
+    _ = subscribe("preview", hashed_page)
+    for _ in 0..2 { _ = rewrite("view=v2") }
+    expect receive("preview") == [patch(1, ["view"]), patch(2, ["view"])]
+
+    line = subscription(hashed_page.replace("v1", "v2"), since: 1)
+    expect send("preview", line) == [subscribed(1)]
+    for files in ["view=v2", "view=v1"] { _ = rewrite(files) }
+    expect receive("preview") == [patch(4, ["view"])]
+  })
+}
+
+test "an edit that was looked at again can be undone, but an undo that's looked at again is no news" {
+  with_broker(() => {
+    _ = subscribe("preview", "main")
+    for files in ["view=v2", "util=u2", "util=u1"] { _ = rewrite(files) }
+    expect send("preview", subscription(hashed_page, since: 0))
+      == [subscribed(0), patch(1, ["view"]), patch(2, ["util", "view"])]
+
+    _ = rewrite("view=v1 util=u1")
+    expect receive("preview") == [patch(4, ["view"])]
+  })
+}
+
 test "a preview hears of each batch since it subscribed, in order, and of none before" {
   with_broker(() => {
     _ = publish(["app"])

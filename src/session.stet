@@ -3,7 +3,7 @@
 import shared_state
 import tasks
 import server/listener { Connection }
-import ./edits
+import ./edits { Edits }
 import ./history { Batch, Batches, History, Place, place_after_subscribing }
 import ./imports { ImportGraph, has_distinct_names, is_listed }
 import ./plan { Plan }
@@ -14,7 +14,7 @@ pub const batch_published = tasks.Notify.new()
 
 pub type Session { preview: Preview? = none }
 
-data Preview { page: ImportGraph, place: Place }
+data Preview { page: ImportGraph, place: Place, edits: Edits }
 
 pub fn Session.new() -> Session { Session {} }
 
@@ -80,7 +80,7 @@ pub fn Session.is_behind(self) -> Bool {
 
 pub fn Session.catch_up(edit self, edit connection: Connection) {
   // It takes the batches after the preview's place one by one, and goes on from none that failed.
-  claim before tell(_, page, number) {
+  claim before tell(_, page, _, number) {
     old @preview is some(before)
       and identical(page, before.page)
       and number == before.place.heard + 1 + tell.calls.size
@@ -104,7 +104,7 @@ pub fn Session.catch_up(edit self, edit connection: Connection) {
 
   edit preview = @preview else return
   for number in preview.place.heard + 1..=latest_batch() {
-    tell(edit connection, preview.page, number)
+    tell(edit connection, preview.page, edit preview.edits, number)
     preview.place.heard = number
     if not tasks.yield_now() { fail listener.EndReason.draining }
   }
@@ -126,12 +126,13 @@ fn subscribe(take subscription: Subscribe, place: Place?) -> Preview {
     fail protocol.explain(invalid)
   }
 
-  next = place_after_subscribing(place, since, latest_batch())
+  latest = latest_batch()
+  next = place_after_subscribing(place, since, latest)
     else fail Problem { reason: "since has to be a batch that this connection has been told of" }
-  Preview { page, place: next }
+  Preview { page, place: next, edits: Edits(latest) }
 }
 
-fn tell(edit connection: Connection, page: ImportGraph, number: Int) {
+fn tell(edit connection: Connection, page: ImportGraph, edit edits: Edits, number: Int) {
   // The decision is about this page, and the files that the history has under this number.
   claim before plan.decide(decided_for, changed) {
     identical(decided_for, page)
@@ -154,7 +155,7 @@ fn tell(edit connection: Connection, page: ImportGraph, number: Int) {
 
   batch = shared_state.read(Batches, history => history.batch(number))
     else fail Problem { reason: "batch {number} is too old to be remembered" }
-  unchanged = edits.unchanged_in(page, batch.value)
+  unchanged = edits.sift(page, number, batch.value)
   changed = batch.changed.filter(name => not unchanged.has(name))
   if notice(page, number, changed) is some(message) {
     connection.send(message.line())
