@@ -462,6 +462,20 @@ test "a preview that subscribes during a save hears of just the batches after it
   })
 }
 
+test "watchers that save at once disturb just the previews with other hashes" {
+  with_broker(() => {
+    for hash in ["one", "two"] { _ = subscribe(hash, "main={hash}*") }
+    replies = simulate(only: [], () => tasks.map_index(3, i => match i {
+      0 => subscribe("late", "main=one*")
+      else => rewrite("main=one", "watcher-{i}")
+    }))
+
+    expect [0, 1, 2].any(heard => replies[0] == [subscribed(heard)])
+    expect receive("one").is_empty()
+    expect receive("two") == [patch(1, ["main"]), patch(2, ["main"])]
+  })
+}
+
 test "a preview that stops reading, or leaves, holds up nobody else" {
   with_broker(() => {
     long_name = "x".repeat(40_000)
@@ -641,10 +655,18 @@ test "a stuck client can't stay connected by sending" {
 type Tab = left | right
 type Page = shop | admin | blog
 type File = price | post | other
+type Hash = missing | one | two
 type Back = Int where 0 <= it <= 3
 
 // A preview only reads when it's told to, so its notices may pile up in between.
-type Action = save(File) | load(Tab, Page) | load_since(Tab, Page, Back) | read(Tab) | leave(Tab)
+// It gives the same hash for each of its modules.
+type Action =
+  | save(File, Hash)
+  | load(Tab, Page, Hash)
+  | load_since(Tab, Page, Hash, Back)
+  | read(Tab)
+  | leave(Tab)
+
 type Actions = List<Action> where it.size <= 24
 
 table sketch_of(page: Page) -> Str {
@@ -663,10 +685,25 @@ fn notices(page: Page, file: File, batch: Int) -> List<Text> {
   }
 }
 
-data ModelTab { page: Page? = none, joined: Int = 0, unread: List<Text> = [] }
+data Save { file: File, hash: Hash }
+
+data ModelTab {
+  page: Page? = none,
+  hash: Hash = :missing,
+  joined: Int = 0,
+  heard: Int = 0,  // the batch on its latest receipt
+  unread: List<Text> = [],
+}
+
+fn ModelTab.has_hash_of(self, save: Save) -> Bool { @hash is not :missing and save.hash == @hash }
+
+// Whether the file's last save under this subscription may have put other code in the preview.
+fn ModelTab.may_run_an_edit(self, file: File, saves: [Save]) -> Bool {
+  saves[@heard..].last_where(save => save.file == file) is some(last) and not @has_hash_of(last)
+}
 
 // Subscribes both the real preview and its model.
-fn ModelTab.load(edit self, tab: Tab, page: Page, since: Int?, saves: [File]) {
+fn ModelTab.load(edit self, tab: Tab, page: Page, hash: Hash, since: Int?, saves: [Save]) {
   var expected = replace(edit @unread, [])
   if since is some(batch) and (@page is none or batch < @joined) {
     expected.push(error("since has to be a batch that this connection has been told of"))
@@ -674,29 +711,50 @@ fn ModelTab.load(edit self, tab: Tab, page: Page, since: Int?, saves: [File]) {
   } else {
     if @page is none { @joined = saves.size }
     @page = page
-    heard = since else saves.size
-    expected.push(subscribed(heard))
-    for at in heard..saves.size { expected.append(notices(page, saves[at], at + 1)) }
+    @hash = hash
+    @heard = since else saves.size
+    expected.push(subscribed(@heard))
+    for at in @heard..saves.size {
+      if not @has_hash_of(saves[at]) { expected.append(notices(page, saves[at].file, at + 1)) }
+    }
   }
 
-  expect send(tab.name, subscription(sketch_of(page), since)) == expected
+  var modules = modules_of(sketch_of(page))
+  if hash is not :missing {
+    for edit module in modules { module.hash = hash.name }
+  }
+
+  line = json.encode(Request.subscribe(Subscribe { entry: "main", modules, since }))
+  expect send(tab.name, line) == expected
   if @page is none { close(tab.name) }
 }
 
 test "previews hear what a plain list of the saves says they should" (actions: Actions) {
   with_broker(() => {
-    var saves = List<File>(), tabs = [ModelTab {}, ModelTab {}]
+    var saves = List<Save>(), tabs = [ModelTab {}, ModelTab {}]
     for action in actions {
       match action {
-        :save(file) => {
-          saves.push(file)
-          expect publish([file.name]) == [published(saves.size)]
+        :save(file, hash) => {
+          save = Save { file, hash }
           for edit model in tabs {
-            if model.page is some(page) { model.unread.append(notices(page, file, saves.size)) }
+            page = model.page else continue
+            if not model.has_hash_of(save) or model.may_run_an_edit(file, saves) {
+              model.unread.append(notices(page, file, saves.size + 1))
+            }
           }
+
+          saves.push(save)
+          reply = if hash is :missing {
+            publish([file.name])
+          } else {
+            rewrite("{file.name}={hash.name}")
+          }
+
+          expect reply == [published(saves.size)]
         }
-        :load(tab, page) => tabs[Int(tab)].load(tab, page, none, saves)
-        :load_since(tab, page, back) => tabs[Int(tab)].load(tab, page, saves.size - back, saves)
+        :load(tab, page, hash) => tabs[Int(tab)].load(tab, page, hash, none, saves)
+        :load_since(tab, page, hash, back) =>
+          tabs[Int(tab)].load(tab, page, hash, saves.size - back, saves)
         :read(tab) => expect receive(tab.name) == replace(edit tabs[Int(tab)].unread, [])
         :leave(tab) => if tabs[Int(tab)].page is not none {
           close(tab.name)
@@ -706,5 +764,48 @@ test "previews hear what a plain list of the saves says they should" (actions: A
     }
 
     for tab in Tab.all { expect receive(tab.name) == tabs[Int(tab)].unread }
+  })
+}
+
+// A compiler writes every file whenever one is edited, and the watcher may fail to hash that one.
+data Build { view: Version, is_hashed: Bool }
+type Version = v1 | v2 | v3
+type Builds = List<Build> where it.size <= 8
+
+fn Build.run(self) -> Version {
+  _ = rewrite(if @is_hashed { "main=m1 view={@view.name}" } else { "main=m1 view" })
+  @view
+}
+
+// Returns whether the view is rerun. Nothing else may be.
+fn is_view_rerun(notices: [Text]) -> Bool {
+  for notice in notices {
+    expect notice == patch(json.parse(notice).at("batch").int(), ["view"])
+  }
+
+  not notices.is_empty()
+}
+
+// This goes by what's on disk and what's running, and not by the rule for a change.
+test "a preview runs what's on disk, and keeps its state" (
+  before: Builds,
+  during: Builds,
+  after: Builds,
+) {
+  with_broker(() => {
+    var on_disk = Version.v1
+    _ = subscribe("preview", "main=m1")
+    for build in before { on_disk = build.run() }
+    var running = on_disk
+    for build in during { on_disk = build.run() }
+
+    replies = send("preview", subscription("main=m1 > view; view={running.name}*", since: 0))
+    if is_view_rerun(replies[1..]) { running = on_disk }
+    expect running == on_disk
+    for build in after {
+      on_disk = build.run()
+      if is_view_rerun(receive("preview")) { running = on_disk }
+      expect running == on_disk
+    }
   })
 }
