@@ -129,7 +129,8 @@ fn subscribe(take subscription: Subscribe, place: Place?) -> Preview {
   latest = latest_batch()
   next = place_after_subscribing(place, since, latest)
     else fail Problem { reason: "since has to be a batch that this connection has been told of" }
-  Preview { page, place: next, edits: Edits(latest) }
+  edits = Edits(page, latest)
+  Preview { page, place: next, edits }
 }
 
 fn tell(edit connection: Connection, page: ImportGraph, edit edits: Edits, number: Int) {
@@ -156,7 +157,12 @@ fn tell(edit connection: Connection, page: ImportGraph, edit edits: Edits, numbe
   batch = shared_state.read(Batches, history => history.batch(number))
     else fail Problem { reason: "batch {number} is too old to be remembered" }
   unchanged = edits.sift(page, number, batch.value)
-  changed = batch.changed.filter(name => not unchanged.has(name))
+  changed: [Text] = if unchanged.is_empty() {
+    batch.changed  // This saves copying every name.
+  } else {
+    batch.changed.filter(name => not unchanged.has(name))
+  }
+
   if notice(page, number, changed) is some(message) {
     connection.send(message.line())
     connection.mark_idle()
