@@ -17,8 +17,8 @@ pub const options: listener.Options = listener.Options {
   files_per_connection: 0,
   memory_per_connection: 8 << 20,  // about the graph of a page with 5,000 modules
 
-  // A preview holds two graphs as it subscribes again, which can take 60 times a line's size.
-  limits: tasks.Limits { cpu: :per_slice(10s), memory: 64 * max_line_size },
+  // A preview holds two graphs as it subscribes again, which can take 64 times a line's size.
+  limits: tasks.Limits { cpu: :per_slice(10s), memory: 72 * max_line_size },
 }
 
 pub fn handle_connection(edit connection: Connection) {

@@ -15,6 +15,7 @@ data Module {
   lazy_imports: List<Text> = [],
   accepts: Bool = false,
   accepted_imports: List<Text> = [],
+  hash: Text? = none,
 }
 
 Module is Json { omits_defaults = true }
@@ -61,8 +62,9 @@ fn Client.subscribe(edit self, modules: List<Module>, other_entries: List<Text> 
 }
 
 // Returns the batch's number.
-fn Client.publish(edit self, changed: List<Text>) -> Int {
-  @send(json.object().put("type", "publish").put("changed", changed).finish())
+fn Client.publish(edit self, changed: List<Text>, hashes: Map<Text, Text> = Map()) -> Int {
+  line = json.object().put("type", "publish").put("changed", changed)
+  @send(if hashes.is_empty() { line.finish() } else { line.put("hashes", hashes).finish() })
   json.parse(@receive()).at("batch").int()
 }
 
@@ -158,22 +160,58 @@ fn check_longest_lists(port: net.Port) {
   }
 }
 
-// Two graphs of the most modules come nearest to a connection's limit on memory.
-fn check_most_modules(port: net.Port) {
-  var watcher = Client(port), preview = Client(port)
-
+// Each has three symbols.
+fn short_names(count: Size) -> List<Text> {
   // '#' to '~'
   symbols = List.filled_by(92, i => Char(u8(35 + i))).filter(symbol => symbol != '\\')
   base = symbols.size
-  modules = List.filled_by(555_000, i => Module {  // This nearly fills a line.
-    name: "{symbols[i / base / base]}{symbols[i / base % base]}{symbols[i % base]}",
-  })
+  List.filled_by(
+    count,
+    i => "{symbols[i / base / base]}{symbols[i / base % base]}{symbols[i % base]}",
+  )
+}
 
-  entry = modules[0].name
+// Two graphs of the most modules come nearest to a connection's limit on memory.
+fn check_most_modules(port: net.Port, count: Size, imports: Size) {
+  var watcher = Client(port), preview = Client(port)
+  main_module = Module { name: "", imports: List.filled(imports, "") }
+  modules = [main_module] + short_names(count).map(name => Module { name })
   for _ in 0..2 {
     preview.subscribe(modules)
-    preview.expect_line(reload(watcher.publish([entry]), [entry]))
+    preview.expect_line(reload(watcher.publish([""]), [""]))
   }
+}
+
+fn hashed_alike(names: [Text], hash: Str) -> Map<Text, Text> { Map.of(names, name => (name, hash)) }
+
+// The most hashes that fit in a subscription, and in a batch. The preview is its own watcher, so
+// one connection holds both.
+fn check_most_hashes(port: net.Port) {
+  var preview = Client(port)
+  names = short_names(555_000)
+  loaded = names[..335_000]
+  hashes = hashed_alike(names, "")
+  last = loaded[loaded.size - 1]
+  for _ in 0..2 {
+    preview.subscribe(loaded.map(name => Module { name, hash: "" }))
+    _ = preview.publish(names, hashes)
+
+    var edited = copy hashes
+    edited[last] = "edited"
+    preview.expect_line(reload(preview.publish(names, edited), [last]))
+    preview.expect_line(reload(preview.publish(names, hashes), [last]))
+    _ = preview.publish(names, hashes)
+    preview.expect_line(reload(preview.publish([last], hashed_alike(numbers(700_000), "")), [last]))
+  }
+}
+
+// A long hash mustn't be copied or compared each time that its file is named.
+fn check_longest_hash(port: net.Port) {
+  var watcher = Client(port), preview = Client(port)
+  hash = "x".repeat(max_line_size / 2)
+  preview.subscribe([Module { name: "", hash }, Module { name: "app", accepts: true }])
+  names: List<Text> = List.filled(max_line_size / 6 - 100, "")
+  preview.expect_line(patch(watcher.publish(names + ["app"], hashed_alike([""], hash)), ["app"]))
 }
 
 // A graph mustn't take memory for a name's size times the number of its imports.
@@ -277,7 +315,12 @@ fn main() {
     check_both_lists(port)
     check_most_entries(port)
     check_longest_lists(port)
-    check_most_modules(port)
+
+    // This nearly fills a line, and so does the next.
+    check_most_modules(port, 555_000, imports: 0)
+    check_most_modules(port, 1 << 19, imports: 174_000)
+    check_most_hashes(port)
+    check_longest_hash(port)
     check_long_name(port)
     check_longest_handover(port)
     check_most_handovers(port, 140_000, "a")  // This nearly fills a line, and so does the next.
