@@ -1,17 +1,66 @@
 // Tells the files that have changed for one preview from those that were only rewritten.
 import ./history { Batch }
 import ./imports { ImportGraph }
+import ./rules
 
 // What has been saved under one subscription. A preview may be running an edit that it heard of, so
 // the save that undoes the edit is a change, though it has the subscription's hash.
 pub type Edits {
-  subscribed_after: Int,  // the latest batch when the preview subscribed
-  unedited: Set<Text>,    // the modules with a hash, unless their last save had another or none
+  pub readonly subscribed_after: Int,  // the latest batch when the preview subscribed
+  pub readonly seen: ProofOnly<List<Batch>> = proof_only([]),  // each batch so far
+  unedited: Set<Text>,  // the modules with a hash, unless their last save had another or none
+}
+
+// The set is what the batches so far make it, for this page.
+pub spec fn Edits.is_for(self, page: ImportGraph) -> Bool {
+  every name: Text { @unedited.has(name) == is_unedited(page, @seen, name) }
+}
+
+// The batch gives the file the hash that the subscription did.
+pub spec fn has_same_hash(page: ImportGraph, batch: Batch, name: Str) -> Bool {
+  batch.hashes.get(name) is some(hash) and rules.hash_of(page, name) == hash
+}
+
+// The module has a hash, and its last save among these batches, if there is one, had the same.
+pub spec fn is_unedited(page: ImportGraph, batches: [Batch], name: Str) -> Bool {
+  last = batches.last() else return rules.hash_of(page, name) is not none
+  if last.changed.has(name) {
+    has_same_hash(page, last, name)
+  } else {
+    is_unedited(page, batches[..batches.size - 1], name)
+  }
+}
+
+spec fn has_only_same_hash(page: ImportGraph, batches: [Batch], name: Str) -> Bool {
+  every batch in batches {
+    if batch.changed.has(name) { has_same_hash(page, batch, name) }
+  }
+}
+
+pub spec fn Edits.is_unchanged(
+  self,
+  page: ImportGraph,
+  number: Int,
+  batch: Batch,
+  name: Str,
+) -> Bool {
+  has_same_hash(page, batch, name)
+    and (number <= @subscribed_after or is_unedited(page, @seen, name))
 }
 
 pub fn Edits.new(page: ImportGraph, subscribed_after: Int) -> Edits {
+  claim result.is_for(page) and result.seen.size == 0
+  claim result.subscribed_after == subscribed_after
+
   var unedited = Set<Text>()
-  for module in page.modules {
+  for at, module in page.modules {
+    invariant every name: Text {
+      unedited.has(name)
+        == (page.numbers.get(name) is some(number)
+          and number < at
+          and page.modules[number].hash is not none)
+    }
+
     if module.hash is not none { unedited.add(module.name) }
   }
 
@@ -20,19 +69,54 @@ pub fn Edits.new(page: ImportGraph, subscribed_after: Int) -> Edits {
 
 // Takes in the next batch, and returns those of its files that haven't changed for the preview.
 pub fn Edits.sift(edit self, page: ImportGraph, number: Int, batch: Batch) -> Set<Text> {
+  proved require @is_for(page)
+  claim @is_for(page) and identical(@seen, old @seen + [batch])
+  claim @subscribed_after == old @subscribed_after
+  claim every name: Text {
+    result.has(name) == (old self).is_unchanged(page, number, batch, name)
+  }
+
+  // A file that was never edited disturbs nobody, so long as its hash is always given.
+  claim every name in batch.changed {
+    if has_only_same_hash(page, @seen, name) { result.has(name) }
+  } by {
+    never_edited(page, old @seen, name)
+  }
+
+  // No new save is passed over if its hash differs from that of the file's save before it.
+  claim every at, earlier in old @seen {
+    every name in earlier.changed {
+      if number > @subscribed_after
+          and result.has(name)
+          and every between in (old @seen)[at + 1..] { not between.changed.has(name) } {
+        earlier.hashes.get(name) == batch.hashes.get(name)
+      }
+    }
+  } by {
+    last_save_decides(page, old @seen, at, name)
+  }
+
   same = with_same_hash(page, batch)
 
   // A save from before the subscription is there for any rerun to load, so even an undo is no news.
   unchanged = same.filter(name => number <= @subscribed_after or @unedited.has(name))
-  for name in batch.changed {
+  for at, name in batch.changed {
+    invariant every other: Text {
+      @unedited.has(other)
+        == if batch.changed[..at].has(other) { same.has(other) } else { (old @unedited).has(other) }
+    }
+
     if same.has(name) { @unedited.add(name) } else { @unedited.swap_remove(name) }
   }
 
+  @seen = proof_only(@seen + [batch])
   unchanged
 }
 
 // A name may be in `changed` many times, but its hash is compared only once.
 fn with_same_hash(page: ImportGraph, batch: Batch) -> Set<Text> {
+  claim every name: Text { result.has(name) == has_same_hash(page, batch, name) }
+
   var same = Set<Text>()
   for name, hash in batch.hashes {
     if page.numbers.get(name) is some(number) and page.modules[number].hash == hash {
@@ -41,4 +125,23 @@ fn with_same_hash(page: ImportGraph, batch: Batch) -> Set<Text> {
   }
 
   same
+}
+
+proof fn never_edited(page: ImportGraph, batches: [Batch], name: Text) {
+  claim if rules.hash_of(page, name) is not none and has_only_same_hash(page, batches, name) {
+    is_unedited(page, batches, name)
+  }
+
+  if batches.size > 0 { never_edited(page, batches[..batches.size - 1], name) }
+}
+
+proof fn last_save_decides(page: ImportGraph, batches: [Batch], at: Int, name: Text) {
+  require 0 <= at < batches.size, batches[at].changed.has(name)
+  claim if every between in batches[at + 1..] { not between.changed.has(name) } {
+    is_unedited(page, batches, name) == has_same_hash(page, batches[at], name)
+  }
+
+  if at < batches.size - 1 {
+    last_save_decides(page, batches[..batches.size - 1], at, name)
+  }
 }

@@ -14,8 +14,21 @@ pub data Batch { changed: List<Text>, hashes: Map<Text, Text> }
 
 // Drops the hashes of other files, so that they take no room in the history.
 pub fn Batch.new(take changed: List<Text>, take hashes: Map<Text, Text>) -> Batch {
+  claim result.changed == old changed
+  claim every name: Text {
+    result.hashes.get(name) == if result.changed.has(name) { (old hashes).get(name) } else { none }
+  }
+
   var kept = Map<Text, Text>()
-  for name in changed {
+  for at, name in changed {
+    invariant every other: Text {
+      if changed[..at].has(other) {
+        kept.get(other) == (old hashes).get(other) and not hashes.has(other)
+      } else {
+        not kept.has(other) and hashes.get(other) == (old hashes).get(other)
+      }
+    }
+
     if hashes.swap_remove(name) is some(hash) { kept[name] = hash }
   }
 

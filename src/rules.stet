@@ -12,6 +12,10 @@ pub spec fn accepts(page: ImportGraph, name: Str) -> Bool {
   page.numbers.get(name) is some(number) and page.modules[number].accepts
 }
 
+pub spec fn hash_of(page: ImportGraph, name: Str) -> Text? {
+  if page.numbers.get(name) is some(number) { page.modules[number].hash } else { none }
+}
+
 pub spec fn is_importer(page: ImportGraph, importer: Str, imported: Str, via: Via) -> Bool {
   page.numbers.get(importer) is some(number) and page.modules[number].has_import(imported, via)
 }

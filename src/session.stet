@@ -14,7 +14,8 @@ pub const batch_published = tasks.Notify.new()
 
 pub type Session { preview: Preview? = none }
 
-data Preview { page: ImportGraph, place: Place, edits: Edits }
+type Preview { page: ImportGraph, place: Place, edits: Edits }
+  claim @edits.is_for(@page)
 
 pub fn Session.new() -> Session { Session {} }
 
@@ -34,6 +35,9 @@ pub fn Session.answer(edit self, take request: Request) -> Message {
       and receipt.batch == number
   }
 
+  // A subscription puts nothing in the history, so its hashes reach no other preview.
+  claim if old request is :subscribe(_) { shared_state.change never called }
+
   // A subscription is refused for its graph or its `since`, and for nothing else.
   claim if old request is :subscribe(asked) {
     succeeds
@@ -45,16 +49,18 @@ pub fn Session.answer(edit self, take request: Request) -> Message {
         })
   }
 
-  // A subscription replaces the graph. Its receipt has the preview's place.
+  // A subscription replaces the graph, and forgets the edits. Its receipt has the preview's place.
   claim if succeeds and old request is :subscribe(asked) {
     @preview is some(preview)
       and preview.page.modules == asked.modules
       and (every name: Text {
         rules.is_entry(preview.page, name) == (name == asked.entry or asked.other_entries.has(name))
       })
+      and preview.edits.seen.size == 0
       and (result is :subscribed(receipt) and receipt.batch == preview.place.heard)
       and any latest_batch returned latest {
         place_after_subscribing(old @preview?.place, asked.since, latest) == preview.place
+          and preview.edits.subscribed_after == latest
       }
   }
 
@@ -93,6 +99,8 @@ pub fn Session.catch_up(edit self, edit connection: Connection) {
       none => @preview is none
       some(before) => @preview is some(after)
         and identical(after.page, before.page)
+        and after.edits.subscribed_after == before.edits.subscribed_after
+        and after.edits.seen.size == before.edits.seen.size + tell.calls.size
         and after.place.joined == before.place.joined
         and after.place.heard == before.place.heard + tell.calls.size
         and tell never failed
@@ -104,6 +112,9 @@ pub fn Session.catch_up(edit self, edit connection: Connection) {
 
   edit preview = @preview else return
   for number in preview.place.heard + 1..=latest_batch() {
+    invariant old @preview is some(before)
+      and preview.edits.seen.size == before.edits.seen.size + tell.calls.size
+
     tell(edit connection, preview.page, edit preview.edits, number)
     preview.place.heard = number
     if not tasks.yield_now() { fail listener.EndReason.draining }
@@ -134,12 +145,24 @@ fn subscribe(take subscription: Subscribe, place: Place?) -> Preview {
 }
 
 fn tell(edit connection: Connection, page: ImportGraph, edit edits: Edits, number: Int) {
-  // The decision is about this page, and the files that the history has under this number.
+  proved require edits.is_for(page)
+
+  // The batch is taken in, whether or not the preview hears of it.
+  claim edits.is_for(page) and edits.subscribed_after == old edits.subscribed_after
+  claim if succeeds {
+    last History.batch returned some(batch)
+      and identical(edits.seen, old edits.seen + [batch.value])
+  }
+
+  // The decision is about this page, and the files that the history has under this number, apart
+  // from those that haven't changed for it.
   claim before plan.decide(decided_for, changed) {
     identical(decided_for, page)
       and last History.batch(_, asked) returned some(batch)
       and asked == number
-      and changed == batch.changed
+      and changed == batch.changed.filter(
+        name => not (old edits).is_unchanged(page, number, batch.value, name)
+      )
   }
 
   // What's sent is that decision, with that number.
