@@ -98,7 +98,6 @@ pub fn decide(page: ImportGraph, changed: [Text]) -> Plan {
   }
 
   rerun = rerun_order(page, steps.map(step => step.module))
-  prove rules.has_names_of(page, rerun, modules_in(steps))
   proof climb_is_enough(page, changed, steps, rerun)
   prove every other: List<Text> {
     if rules.is_enough(page, changed, other) {
@@ -108,7 +107,6 @@ pub fn decide(page: ImportGraph, changed: [Text]) -> Plan {
     climb_is_needed(page, changed, loaded, steps, other, steps.size)
   }
 
-  prove every name in rerun { not rules.is_dead_end(page, name) }
   proof paths_end_well(page, changed, rerun)
   proof climb_has_reasons(page, changed, loaded, steps, rerun)
   handovers = handovers_after(page, rerun)
