@@ -33,11 +33,8 @@
 9. One preview's hashes never change what another hears.
 
 ## Other rules
-- A file hasn't changed for a preview if the batch gives it the hash that the subscription did,
-  unless its last save since then had another hash or none. It's still rerun, handed an import or on
-  a reload's path when another file's change calls for that.
-- Batches that are looked at again after `since` go by the new subscription's hashes alone. They do
-  count as a file's last save, for the batches that follow.
+- A batch that's looked at again after `since` counts as a file's last save, for the batches that
+  follow. So an edit that's heard of that way can be undone too.
 - A name in `hashes` that isn't in `changed` is ignored, and takes no room in the history. `hashes`
   is refused if it isn't an object of strings, or has a name twice. A `hash` of null is refused too.
 - An import of a module that isn't listed is ignored, whether it's lazy or ordinary.

@@ -38,7 +38,7 @@ up to 8 MiB.
 | A client sends | With | Meaning |
 |-|-|-|
 | `subscribe` | `entry`, `modules`, and optionally `other_entries` and `since` | This is what I've loaded. It replaces what I said before. |
-| `publish` | `changed` | These files have changed. |
+| `publish` | `changed`, and optionally `hashes` | These files have been saved. |
 
 A module has a `name`, which is that of its file. It may have `imports`, in the order of its source,
 and `lazy_imports`, which it loads on demand. A name in both lists is an ordinary import. Names are
@@ -49,6 +49,9 @@ it changes, and its importers are left alone.
 
 With `accepted_imports`, a module lists those of its imports whose new versions it can take while it
 keeps running. See [Accepting an import](#accepting-an-import).
+
+With a `hash`, a module says what's in its file, so that writing the same again disturbs nothing.
+See [Files that are rewritten unchanged](#files-that-are-rewritten-unchanged).
 
 A page with several scripts lists its further entry points in `other_entries`, in the order in which
 they run after `entry`. Every rule about the entry point holds for each of them: it has to be among
@@ -88,8 +91,8 @@ The broker looks at the later batches again with the new graph, so a notice may 
 older `since` misses nothing, but may bring a reload for a save that the preview already has.
 There's no request for just the latest batch's number.
 
-Rerunning a patch can change what a module imports or accepts. If it does, subscribe again, with the
-patch's `batch` as `since`. A preview whose connection ends should reload.
+Rerunning a patch can change what a module imports or accepts, or its hash. If it does, subscribe
+again, with the patch's `batch` as `since`. A preview whose connection ends should reload.
 
 ## Accepting an import
 A store holds the page's state, and can take a new reducer without losing it. It says so like this:
@@ -123,7 +126,49 @@ A module that isn't rerun gets one handover, with each of its accepted imports t
 of `rerun`. One that accepts its own replacement is handed to nobody. Handovers come in the order in
 which their receivers ran when the page loaded.
 
+## Files that are rewritten unchanged
+A compiler may write every file when you edit one. So a preview can give each module's `hash`, and a
+watcher can give `hashes` for any of its files. Each of these is sent as one line:
+
+```json
+{"type":"subscribe","entry":"main","modules":[
+  {"name":"main","imports":["view"],"hash":"m1"},
+  {"name":"view","accepts":true,"hash":"v1"}]}
+{"type":"publish","changed":["main","view"],"hashes":{"main":"m1","view":"v2"}}
+```
+
+Only view has changed, so the page doesn't reload:
+
+```json
+{"type":"patch","batch":1,"rerun":["view"]}
+```
+
+A file hasn't changed for a preview if the batch gives it the same hash as that preview's
+subscription did. The preview hears what the rest of the batch would bring, which may be nothing,
+and another file's change can still have the module rerun, handed an import or on a reload's path.
+If the hashes differ, or either is missing, the file has changed. A hash is any string, even an
+empty one, and is compared exactly. The broker never reads a file, and every batch gets its number
+and receipt.
+
+**Undoing an edit is a change.** After the patch above, the preview runs v2, so a save of view with
+v1 reruns it again. That holds whenever the file's last save under this subscription had another
+hash or none. But batches from before the subscription, as with `since`, go by its hashes alone.
+
+**A preview should give the hashes of what it's running now,** and so subscribe again after a patch,
+with that patch's `batch` as `since`. Until it does, each save of v2 reruns view. If it gave v1
+again, it wouldn't hear of an undo.
+
 ## What's proved, and what's tested
+**Which files have changed.** These are proved for every subscription and every series of batches
+(src/edits.stet). In the rest of this section, a changed file is one that has changed for the
+preview.
+- A file is passed over if the batch gives it the subscription's hash, and only then. But it isn't
+  if the batch came after the subscription, and the file's last save under that subscription had
+  another hash or none.
+- So a file whose every save has had the subscription's hash is always passed over.
+- A save made after the subscription is never passed over if its hash differs from that of the
+  file's last save under that subscription.
+
 **The decision.** These are proved for every graph and every batch (src/plan.stet, in the terms of
 src/rules.stet). An import may be lazy, except where it's called ordinary.
 - A preview hears nothing if it never loaded a changed file, and only then.
@@ -157,11 +202,13 @@ that just the imports listed in `imports` are ordinary, and that just those list
 src/history.stet):
 - Before it waits for a request, the broker goes through the batches after the preview's place, in
   order and skipping none. If one has been forgotten or a send fails, it goes no further.
-- For each, it sends one line of JSON with that batch's number and the decision for that batch's
-  files, or nothing if the preview isn't affected.
+- For each, it sends one line of JSON with that batch's number and the decision for those of its
+  files that have changed for this preview, or nothing if the preview isn't affected.
 - Each line that the connection hands over is answered as it came, and none after a refusal.
-- A published batch keeps its files and the number on its receipt until it's forgotten, and the
-  oldest are forgotten first.
+- A published batch keeps its files, their hashes and the number on its receipt until it's
+  forgotten, and the oldest are forgotten first.
+- A subscription changes nothing in the history, which is all that connections share. So one
+  preview's hashes never change what another hears.
 - A subscription is accepted unless it lists a module twice, lacks one of its entry points or has a
   `since` that's out of range. A new preview's place is the latest batch. Subscribing again keeps
   that place or goes back to `since`, and the receipt says where it is.
@@ -180,12 +227,14 @@ sorts and its JSON.
   and random sessions that are checked against a plain list of the saves.
 - That a save becomes just one batch, and is published even if its sender can't be answered.
 - That subscribing on both sides of a load brings just the saves made during it.
+- That a preview which reads the file for each patch ends up running what's on disk, through edits,
+  undos and saves with no hash.
 - The names in the JSON, leaving out `handovers` when there are none, reading what clients write by
   hand, and what follows a refusal: an error that gives the right reason, and closing the
   connection.
 - The 60-second limits, how much history is kept, a full broker, and shutting down.
-- The largest messages, such as a circle of 220,000 modules or a patch with 140,000 handovers,
-  through the built program.
+- The largest messages, such as a circle of 220,000 modules, a patch with 140,000 handovers or a
+  batch with 555,000 hashes, through the built program.
 
 **Checked at run time:** a line's size, and each connection's memory and processor time. A
 connection that goes over one of those, or panics, is closed, and the others carry on. Of all that,
