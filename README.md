@@ -160,14 +160,17 @@ again, it wouldn't hear of an undo.
 
 ## What's proved, and what's tested
 **Which files have changed.** These are proved for every subscription and every series of batches
-(src/edits.stet). In the rest of this section, a changed file is one that has changed for the
-preview.
-- A file is passed over if the batch gives it the subscription's hash, and only then. But it isn't
-  if the batch came after the subscription, and the file's last save under that subscription had
-  another hash or none.
-- So a file whose every save has had the subscription's hash is always passed over.
-- A save made after the subscription is never passed over if its hash differs from that of the
-  file's last save under that subscription.
+(src/edits.stet):
+- A saved file has changed if its hash differs from the subscription's, or either is missing.
+- If the two are the same, it has changed only for an undo: the batch came after the subscription,
+  and the file's previous save had another hash or none.
+- So a file whose every save has had the subscription's hash never counts as changed.
+- A save made after the subscription always counts if its hash differs from that of the file's
+  previous save.
+
+These rules go by the preview's latest subscription, and not by what it's really running.
+Subscribing again forgets the earlier saves, except those that `since` brings back. Below, a changed
+file is one that has changed by these rules.
 
 **The decision.** These are proved for every graph and every batch (src/plan.stet, in the terms of
 src/rules.stet). An import may be lazy, except where it's called ordinary.
@@ -199,19 +202,20 @@ that just the imports listed in `imports` are ordinary, and that just those list
 `accepted_imports` are accepted.
 
 **The delivery.** These are proved of each connection (src/session.stet, src/talk.stet and
-src/history.stet):
+src/history.stet). A preview's place is the last batch that the broker has dealt with for it.
 - Before it waits for a request, the broker goes through the batches after the preview's place, in
   order and skipping none. If one has been forgotten or a send fails, it goes no further.
 - For each, it sends one line of JSON with that batch's number and the decision for those of its
   files that have changed for this preview, or nothing if the preview isn't affected.
-- Each line that the connection hands over is answered as it came, and none after a refusal.
+- Requests are answered one by one, in the order in which they're read, and none after a refusal.
 - A published batch keeps its files, their hashes and the number on its receipt until it's
   forgotten, and the oldest are forgotten first.
-- A subscription changes nothing in the history, which is all that connections share. So one
-  preview's hashes never change what another hears.
-- A subscription is accepted unless it lists a module twice, lacks one of its entry points or has a
-  `since` that's out of range. A new preview's place is the latest batch. Subscribing again keeps
-  that place or goes back to `since`, and the receipt says where it is.
+- One preview's hashes never change what another hears. Part of this is proved: each preview is
+  judged by its own hashes, and answering a subscription leaves the shared history of batches alone.
+  That the history is also left alone while a preview's notices are worked out is only tested.
+- A well-formed subscription is accepted unless it lists a module twice, lacks one of its entry
+  points or has a `since` that's out of range. A new preview's place is the latest batch.
+  Subscribing again keeps that place or goes back to `since`, and the receipt says where it is.
 
 These proofs stop where a line is handed to the connection, and where the shared history is read and
 changed. They don't say that a connection's task ever gets to run, or that it doesn't panic outside
@@ -229,9 +233,10 @@ sorts and its JSON.
 - That subscribing on both sides of a load brings just the saves made during it.
 - That a preview which reads the file for each patch ends up running what's on disk, through edits,
   undos and saves with no hash.
-- The names in the JSON, leaving out `handovers` when there are none, reading what clients write by
-  hand, and what follows a refusal: an error that gives the right reason, and closing the
-  connection.
+- Reading a request, unless it's written as Stet's own JSON library would write it.
+- Refusing a malformed request, such as one with bad `hashes`, and what follows any refusal: an
+  error that gives the right reason, and closing the connection.
+- The names in the JSON, and leaving out `handovers` when there are none.
 - The 60-second limits, how much history is kept, a full broker, and shutting down.
 - The largest messages, such as a circle of 220,000 modules, a patch with 140,000 handovers or a
   batch with 555,000 hashes, through the built program.
