@@ -66,3 +66,79 @@ README.md called it proved that one preview's hashes never change what another h
 covers only answering a subscription. In a scratch copy, `tell` published a preview's unchanged
 files as a new batch, and all 132 claims were still proved. The real code does no such thing, and
 README.md now says which part is proved.
+
+## 2027-01-08, at 58457cf
+Three bugs. This review looked at what a page ends up running when it follows README.md, and at a
+broker that's been up for long. The bug above is still there, since no code has changed.
+
+Graphs are written as in TICKET.md, and `~b` is a lazy import. In bugs 1 and 2, each line that the
+broker sends is right for the subscription that it has, but the page is left with old code.
+
+### Bug 1: saving a new import together with the imported file leaves old code running
+That's an everyday edit: add a function to util, import it in view, and "save all".
+
+**Input.** Subscribe with `main > view side; view*; side* > util; util`. Edit util, and edit view so
+that it imports util. Publish both in batch 1. The preview reruns the patch in its order. As view's
+imports have changed, it then does as README.md says, and subscribes again with `view* > util` and
+`"since":1`.
+
+**The right answer** is that view ends up with the new util, by a further patch or a reload. By rule
+4 a patch leaves no old code running, and by rule 6 a module doesn't rerun before its import.
+
+**What happened.** The patch was view, util, side, so the new view picked up the old util. After the
+second receipt the preview heard nothing. So view keeps the old util while side has the new one.
+That happens with or without hashes. With hashes, even `"since":0` brings nothing.
+
+### Bug 2: with hashes, a save during a lazy load is missed by the module that's loading
+**Input.** The preview follows README.md's "To miss no save", and gives the hashes of what it runs.
+1. It subscribes with `main > view ~page; view* > util; util`, with u1 for util, and gets batch 0.
+2. It begins to load page, which imports util and so picks up u1.
+3. Saving util=u2 brings the patch util, view. The preview carries that out before the load ends,
+   and subscribes again with u2 and `"since":1`.
+4. The load ends. It subscribes with `page* > util` added, u2 for util, and `"since":0`.
+
+**The right answer** is a patch that reruns page, by rules 4 and 7. If page doesn't accept, it's a
+reload with the path util, page, main, by rule 2. A preview that sends no hashes gets just those.
+
+**What happened.** It got its receipt and nothing more, whether page accepts or not, so page keeps
+u1. TICKET.md does say that `since` goes by the new hashes, but README.md still promises that no
+save is missed, and doesn't tell a preview to hold its patches during a load.
+
+### Bug 3: with a small memory limit, the broker panics on every save until it's restarted
+**Input.** Start it with `STET_MEMORY=64M`, as test/run.stet does. NOTES.md gives that room for four
+connections. Connect one watcher and one preview of 500 modules, with 58-byte paths and SHA-256
+hashes. Publish all 500 files with their hashes again and again, reading each receipt and patch.
+
+**The right answer** is a receipt and a patch each time. The preview is up to date, so nobody needs
+the old batches.
+
+**What happened.** Save 339 reset the watcher's connection with no `error`, and the log had a panic:
+"the shared state can't grow, because the process is near its memory limit". Every later save that
+was tried did the same, even one of a single file, 70 seconds later, with the preview closed. An
+open preview is told nothing, and a new one still gets `subscribed`.
+
+With `STET_MEMORY=128M` and seven previews of 5,000 modules, which fit at first, save 33 reset a
+preview that was up to date. Twelve such previews were fine with 256M, and with no limit set.
+
+### For the owner to decide
+This was seen. NOTES.md allows it, but it could hurt.
+- **A client that writes without reading at the same time can deadlock with the broker.** Take a
+  preview of 5,000 modules that reads a patch and then sends its subscription, with blocking calls
+  and no `since`. Queue ten saves that each rerun every module. Both sides stopped in a write for a
+  minute, and then the connection was reset. So it was with 2,000 modules and 30 saves, but not with
+  500 modules. A watcher that wrote 500,000 saves before it read a receipt hung for a minute too,
+  though all were published. README.md doesn't warn of this.
+
+### Tried, and found right
+All of this went through the built program.
+- 6,000 random sessions with a preview that links its modules and follows README.md, checking which
+  version each importer holds at the end. They had edits, undos, changing imports, handovers and
+  lazy loads. Old code was left only where two files changed their imports in one batch (6 of
+  1,200), or a patch came during a load with hashes (36 of 600), as in bugs 1 and 2.
+- Memory stayed level through 1,500 saves of 5,000 files for twelve previews, 1.5 million small
+  saves, and 3,000 previews that came and went. A `since` from 400,000 batches back took 0.06 s.
+- Every Unicode character in a name, a line sent a byte at a time between saves, `hashes` as a list
+  of pairs, a repeat among 50,000 hashes, and `since` as a fraction, a string or a negative number.
+- Subscribing during a stream of heavy saves, and stalling within a line while patches arrive.
+- A second broker on the same port, a restart after SIGKILL, SIGINT, and a broker that's suspended
+  for 65 seconds in the middle of a watcher's line.
