@@ -2,6 +2,7 @@
 import json
 import tasks
 import server/scenarios { checkpoint, close, send_sigterm, wait, write_bytes, write_bytes_until }
+import ./preview { Disk, Preview }
 import ./protocol { Publish, Request, Subscribe }
 import ./sketch { modules_of }
 
@@ -807,5 +808,20 @@ test "a preview runs what's on disk, and keeps its state" (
       if is_view_rerun(receive("preview")) { running = on_disk }
       expect running == on_disk
     }
+  })
+}
+
+// The tests from here on are of a preview that follows README.md, both with hashes and without.
+fn disk_with(sketch: Str) -> Disk { Disk(modules_of(sketch), has_hashes: each(true, false)) }
+
+test "a new import that's saved along with its importer isn't picked up in its old version" {
+  var disk = disk_with("main=m1 > view side; view=v1*; side=s1* > util; util=u1")
+  with_broker(() => {
+    var preview = Preview(disk)
+    disk.save("view=v2* > util; util=u2")
+    preview.settle(disk)
+    expect preview.old_code(disk) == []
+    expect preview.holds("view", "util") and preview.holds("side", "util")
+    expect preview.reloads == 0
   })
 }

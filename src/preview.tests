@@ -1,0 +1,207 @@
+// A preview that does what README.md asks, and the files that it runs. It takes one small step at a
+// time, so a test can save between any two. It's for use in a scene.
+import graph
+import json
+import server/scenarios { close, write_bytes }
+import ./handover { Handover }
+import ./imports { Module }
+import ./protocol { Message, Publish, Request, Subscribe }
+import ./sketch { modules_of }
+
+// A file's hash stands for the rest of its code. It's only sent if `has_hashes` is set.
+pub type Disk {
+  has_hashes: Bool,
+  files: Map<Text, Module>,
+  unreported: Set<Text> = Set(),
+  batches: Int = 0,
+}
+
+pub fn Disk.new(files: [Module], has_hashes: Bool) -> Disk {
+  Disk { has_hashes, files: Map.of(files, file => (file.name, file)) }
+}
+
+pub fn Disk.write(edit self, file: Module) {
+  @files[file.name] = file
+  @unreported.add(file.name)
+}
+
+// The watcher publishes what has been written since it last looked.
+pub fn Disk.report(edit self) {
+  var batch = Publish { changed: replace(edit @unreported, Set()).keys() }
+  for name in batch.changed {
+    if @has_hashes and @files[name].hash is some(hash) { batch.hashes[name] = hash }
+  }
+
+  @batches += 1
+  replies = exchange("watcher", "{json.encode(Request.publish(batch))}\n")
+  expect replies is [:published(receipt)] and receipt.batch == @batches
+}
+
+pub fn Disk.save(edit self, sketch: Str) {
+  for file in modules_of(sketch) { @write(file) }
+  @report()
+}
+
+fn exchange(connection: Str, text: Str) -> List<Message> {
+  lines = write_bytes(connection, text, 1s).bytes().utf8_lossy()
+  lines.lines().map(line => json.decode<Message>(line) catch _ { panic("the broker sent {line}") })
+}
+
+// An importer holds one version of each import. A module that accepts its own replacement swaps its
+// code in place, so then the version stays the same.
+data Running { file: Module, version: Int, holds: Map<Text, Int> }
+
+// A load or a patch.
+data Job {
+  since: Int,
+  wanted: List<Text>,
+  handovers: List<Handover> = [],
+  fetched: Map<Text, Module> = Map(),
+  has_run: Bool = false,
+}
+
+// Finds the modules of this job that one leads to by ordinary imports, including itself.
+fn Job.below(self, name: Str) -> Set<Text> {
+  graph.reachable([copy name], next => @fetched[next].imports.filter(other => @fetched.has(other)))
+}
+
+pub type Preview {
+  has_hashes: Bool,
+  running: Map<Text, Running> = Map(),
+  listed: List<Module> = [],  // in the latest subscription
+  unread: Deque<Message> = Deque(),
+  job: Job? = none,
+  pub readonly patched: List<Int> = [],  // the batch of each patch that it has carried out
+  pub readonly reloads: Int = 0,
+}
+
+// Opens the page, and waits for it to load.
+pub fn Preview.new(disk: Disk) -> Preview {
+  var preview = Preview { has_hashes: disk.has_hashes }
+  preview.open()
+  preview.settle(disk)
+  preview
+}
+
+fn Preview.open(edit self) {
+  @subscribe(since: none)
+  :subscribed(receipt) = @unread[0] else panic("a new connection begins with its receipt")
+  @job = Job { since: receipt.batch, wanted: ["main"] }
+}
+
+fn Preview.modules(self) -> List<Module> {
+  if @running.is_empty() { return [Module { name: "main" }] }
+  @running.map((_, module) => if @has_hashes {
+    module.file
+  } else {
+    Module { ..module.file, hash: none }
+  })
+}
+
+fn Preview.subscribe(edit self, since: Int?) {
+  @listed = @modules()
+  request = Request.subscribe(Subscribe { entry: "main", modules: @listed, since })
+  for message in exchange("preview", "{json.encode(request)}\n") { @unread.push_back(message) }
+}
+
+// Returns false if there's nothing to do.
+pub fn Preview.step(edit self, disk: Disk) -> Bool {
+  var job = @job.take() else return @take_notice()
+  if job.wanted.get(job.fetched.size) is some(name) {
+    file = disk.files[name]
+    job.fetched[name] = file
+    for imported in file.imports {
+      if not @running.has(imported) { job.wanted.push_unique(imported) }
+    }
+  } else if not job.has_run {
+    @run(job)
+    job.has_run = true
+  } else {
+    @discard_unused()
+    if @modules() != @listed { @subscribe(job.since) }
+    return true
+  }
+
+  @job = job
+  true
+}
+
+pub fn Preview.settle(edit self, disk: Disk) {
+  while @step(disk) {}
+}
+
+fn Preview.take_notice(edit self) -> Bool {
+  if @unread.is_empty() {
+    for message in exchange("preview", "") { @unread.push_back(message) }
+  }
+
+  match @unread.pop_front() else return false {
+    :subscribed(_) => {}
+    :patch(patch) => {
+      @patched.push(patch.batch)
+      @job = Job { since: patch.batch, wanted: patch.rerun, handovers: patch.handovers }
+    }
+    :reload(_) => {
+      close("preview")
+      self = Preview { has_hashes: @has_hashes, patched: @patched, reloads: @reloads + 1 }
+      @open()
+    }
+    :published(_) | :error(_) => panic("that isn't a notice")
+  }
+
+  true
+}
+
+fn Preview.run(edit self, job: Job) {
+  var waiting = copy job.wanted
+  while waiting.find_where(name => @is_ready(job, name)) is some(at) {
+    file = job.fetched[waiting.remove(at)]
+    holds = Map.of(file.imports, name => (name, @running.get(name)?.version else 0))
+    @running[file.name] = Running { file, version: @next_version(file.name), holds }
+  }
+
+  for handover in job.handovers {
+    for name in handover.modules { @hand_over(name, handover.to) }
+  }
+}
+
+// An import that isn't loaded runs first, unless it leads back.
+fn Preview.is_ready(self, job: Job, name: Str) -> Bool {
+  job.below(name).all(other => @running.has(other) or job.below(other).has(name))
+}
+
+fn Preview.next_version(self, name: Str) -> Int {
+  module = @running.get(name) else return 0
+  if module.file.accepts { module.version } else { module.version + 1 }
+}
+
+fn Preview.hand_over(edit self, name: Str, to: Str) {
+  version = @running[name].version
+  @running[to].holds[name] = version
+}
+
+fn Preview.discard_unused(edit self) {
+  used = graph.reachable<Text>(["main"], name => {
+    file = @running[name].file
+    (file.imports + file.lazy_imports).filter(other => @running.has(other))
+  })
+
+  @running.retain((name, _) => used.has(name))
+}
+
+// Lists each module that isn't what's on disk, and each import that's held in an old version.
+pub fn Preview.old_code(self, disk: Disk) -> List<Text> {
+  var found = List<Text>()
+  for name, module in @running {
+    if module.file != disk.files[name] { found.push(name) }
+    for imported, version in module.holds {
+      if version != @running[imported].version { found.push("{imported} in {name}") }
+    }
+  }
+
+  found
+}
+
+pub fn Preview.holds(self, importer: Str, imported: Str) -> Bool {
+  @running.get(importer) is some(module) and module.holds.has(imported)
+}
