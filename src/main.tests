@@ -1,7 +1,9 @@
 // These tests run the real main on a simulated network and clock.
 import json
+import random
 import tasks
 import server/scenarios { checkpoint, close, send_sigterm, wait, write_bytes, write_bytes_until }
+import ./imports { Module }
 import ./preview { Disk, Preview }
 import ./protocol { Publish, Request, Subscribe }
 import ./sketch { modules_of }
@@ -823,5 +825,55 @@ test "a new import that's saved along with its importer isn't picked up in its o
     expect preview.old_code(disk) == []
     expect preview.holds("view", "util") and preview.holds("side", "util")
     expect preview.reloads == 0
+  })
+}
+
+// Each file has a few versions, with imports of every kind, so an edit may also be an undo. If the
+// page is safe, main is never edited and accepts each of its imports, so nothing calls for a
+// reload.
+data Project { versions: List<Module>, is_safe: Bool }
+
+fn Project.new(edit rng: random.Rng) -> Project {
+  names: List<Text> = ["a", "b", "c", "d", "e"]
+  is_safe = rng.below(3) > 0
+  var versions = List<Module>()
+  for name in ["main"] + names {
+    is_fixed = is_safe and name == "main"
+    for version in 0..(if is_fixed { 1 } else { 3 }) {
+      var file = Module { name, hash: "{name}{version}", accepts: rng.below(3) == 0 }
+      file.imports = names.filter(_ => rng.below(4) == 0)
+      file.lazy_imports = names.filter(_ => rng.below(3) == 0)
+      file.accepted_imports = names.filter(_ => is_fixed or rng.below(5) == 0)
+      if is_fixed { file.accepts = false }
+      rng.shuffle(edit file.imports)
+      versions.push(file)
+    }
+  }
+
+  Project { versions, is_safe }
+}
+
+// With hashes, even a safe page's main may be rewritten, as by "save all".
+fn Project.write_some(self, edit rng: random.Rng, edit disk: Disk) {
+  for _ in 0..=rng.below(3) {
+    file = @versions[rng.below(@versions.size)]
+    if file.name != "main" or not @is_safe or disk.has_hashes { disk.write(file) }
+  }
+}
+
+// This goes by what's on disk and what's running, and by none of the broker's rules.
+test "once the saves stop, a preview runs just what's on disk" (seed: u64) {
+  var rng = random.new(seed)
+  project = Project(edit rng)
+  var disk = Disk(project.versions, has_hashes: rng.below(2) == 0)
+  with_broker(() => {
+    var preview = Preview(disk)
+    for _ in 0..10 {
+      project.write_some(edit rng, edit disk)
+      disk.report()
+      preview.settle(disk)
+      expect preview.old_code(disk) == []
+      expect preview.reloads == 0 or not project.is_safe
+    }
   })
 }

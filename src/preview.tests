@@ -10,7 +10,7 @@ import ./sketch { modules_of }
 
 // A file's hash stands for the rest of its code. It's only sent if `has_hashes` is set.
 pub type Disk {
-  has_hashes: Bool,
+  pub readonly has_hashes: Bool,
   files: Map<Text, Module>,
   unreported: Set<Text> = Set(),
   batches: Int = 0,
