@@ -91,6 +91,11 @@ The broker looks at the later batches again with the new graph, so a notice may 
 older `since` misses nothing, but may bring a reload for a save that the preview already has.
 There's no request for just the latest batch's number.
 
+**To carry out a patch,** fetch the modules in `rerun`, and the ordinary imports that they now need.
+Run each once, in the order of `rerun`, but hold a module back for any of them that it now leads to
+by ordinary imports, unless that one leads back. Then carry out the handovers. On a circle, link a
+module to the new version of an import that has yet to run, unless that accepts its own replacement.
+
 Rerunning a patch can change what a module imports or accepts, or its hash. If it does, subscribe
 again, with the patch's `batch` as `since`. A preview whose connection ends should reload.
 

@@ -65,6 +65,10 @@ fn Job.below(self, name: Str) -> Set<Text> {
   graph.reachable([copy name], next => @fetched[next].imports.filter(other => @fetched.has(other)))
 }
 
+fn Job.is_ready(self, name: Str, waiting: [Text]) -> Bool {
+  @below(name).all(other => not waiting.has(other) or @below(other).has(name))
+}
+
 pub type Preview {
   has_hashes: Bool,
   running: Map<Text, Running> = Map(),
@@ -152,22 +156,23 @@ fn Preview.take_notice(edit self) -> Bool {
   true
 }
 
+// A module picks up each import as it then is. On a circle, it's linked to the version to come.
 fn Preview.run(edit self, job: Job) {
   var waiting = copy job.wanted
-  while waiting.find_where(name => @is_ready(job, name)) is some(at) {
-    file = job.fetched[waiting.remove(at)]
-    holds = Map.of(file.imports, name => (name, @running.get(name)?.version else 0))
+  while waiting.find_where(name => job.is_ready(name, waiting)) is some(at) {
+    file = job.fetched[waiting[at]]
+    holds = Map.of(file.imports, name => {
+      is_to_come = waiting.has(name) and job.below(name).has(file.name)
+      (name, if is_to_come { @next_version(name) } else { @running[name].version })
+    })
+
     @running[file.name] = Running { file, version: @next_version(file.name), holds }
+    waiting.remove(at)
   }
 
   for handover in job.handovers {
     for name in handover.modules { @hand_over(name, handover.to) }
   }
-}
-
-// An import that isn't loaded runs first, unless it leads back.
-fn Preview.is_ready(self, job: Job, name: Str) -> Bool {
-  job.below(name).all(other => @running.has(other) or job.below(other).has(name))
 }
 
 fn Preview.next_version(self, name: Str) -> Int {
