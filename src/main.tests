@@ -877,3 +877,25 @@ test "once the saves stop, a preview runs just what's on disk" (seed: u64) {
     }
   })
 }
+
+// Saves each file in a batch of its own while the preview is paused, and then lets it go on.
+fn expect_no_flood(page: Str, saves: [Text]) {
+  var disk = disk_with(page)
+  with_broker(() => {
+    var preview = Preview(disk)
+    for file in saves { disk.save(file) }
+    while preview.step(disk) { expect preview.patched.size <= saves.size }
+    expect preview.old_code(disk) == []
+    expect preview.reloads == 0
+  })
+}
+
+test "a checkout of 100 files brings at most 100 patches" {
+  names = List.filled_by(100, i => "f{i}")
+  page = "main=m1 > {names.join(" ")}; {names.map(name => "{name}=old*").join("; ")}"
+  expect_no_flood(page, names.map(name => "{name}=new*"))
+}
+
+test "twenty saves of one file bring at most twenty patches" {
+  expect_no_flood("main=m1 > view; view=v0*", List.filled_by(20, i => "view=v{i + 1}*"))
+}
