@@ -861,17 +861,27 @@ fn Project.write_some(self, edit rng: random.Rng, edit disk: Disk) {
   }
 }
 
-// This goes by what's on disk and what's running, and by none of the broker's rules.
-test "once the saves stop, a preview runs just what's on disk" (seed: u64) {
+// A file may be written at any step of the preview's, and reported a while later. This goes by
+// what's on disk and what's running, and by none of the broker's rules.
+test "once the saves stop, a preview runs what's on disk, after one patch at most for each" (
+  seed: u64,
+) {
   var rng = random.new(seed)
   project = Project(edit rng)
   var disk = Disk(project.versions, has_hashes: rng.below(2) == 0)
   with_broker(() => {
     var preview = Preview(disk)
     for _ in 0..10 {
-      project.write_some(edit rng, edit disk)
+      for _ in 0..rng.below(30) {
+        match rng.below(8) {
+          0 => project.write_some(edit rng, edit disk)
+          1 | 2 => disk.report()
+          else => _ = preview.step(disk)
+        }
+      }
+
       disk.report()
-      preview.settle(disk)
+      while preview.step(disk) { expect Set.of(preview.patched).size == preview.patched.size }
       expect preview.old_code(disk) == []
       expect preview.reloads == 0 or not project.is_safe
     }
