@@ -97,7 +97,8 @@ by ordinary imports, unless that one leads back. Then carry out the handovers. O
 module to the new version of an import that has yet to run, unless that accepts its own replacement.
 
 Rerunning a patch can change what a module imports or accepts, or its hash. If it does, subscribe
-again, with the patch's `batch` as `since`. A preview whose connection ends should reload.
+again, with the patch's `batch` as `since`. Ignore the notices that come before the receipt, since
+those that still matter come again after it. A preview whose connection ends should reload.
 
 ## Accepting an import
 A store holds the page's state, and can take a new reducer without losing it. It says so like this:

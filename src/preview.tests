@@ -88,9 +88,7 @@ pub fn Preview.new(disk: Disk) -> Preview {
 }
 
 fn Preview.open(edit self) {
-  @subscribe(since: none)
-  :subscribed(receipt) = @unread[0] else panic("a new connection begins with its receipt")
-  @job = Job { since: receipt.batch, wanted: ["main"] }
+  @job = Job { since: @subscribe(since: none), wanted: ["main"] }
 }
 
 fn Preview.modules(self) -> List<Module> {
@@ -102,10 +100,15 @@ fn Preview.modules(self) -> List<Module> {
   })
 }
 
-fn Preview.subscribe(edit self, since: Int?) {
+// Ignores the notices before the receipt, and returns its batch.
+fn Preview.subscribe(edit self, since: Int?) -> Int {
   @listed = @modules()
   request = Request.subscribe(Subscribe { entry: "main", modules: @listed, since })
   for message in exchange("preview", "{json.encode(request)}\n") { @unread.push_back(message) }
+  loop {
+    message = @unread.pop_front() else panic("a subscription gets a receipt")
+    if message is :subscribed(receipt) { return receipt.batch }
+  }
 }
 
 // Returns false if there's nothing to do.
@@ -122,7 +125,7 @@ pub fn Preview.step(edit self, disk: Disk) -> Bool {
     job.has_run = true
   } else {
     @discard_unused()
-    if @modules() != @listed { @subscribe(job.since) }
+    if @modules() != @listed { _ = @subscribe(job.since) }
     return true
   }
 
@@ -140,7 +143,6 @@ fn Preview.take_notice(edit self) -> Bool {
   }
 
   match @unread.pop_front() else return false {
-    :subscribed(_) => {}
     :patch(patch) => {
       @patched.push(patch.batch)
       @job = Job { since: patch.batch, wanted: patch.rerun, handovers: patch.handovers }
@@ -150,7 +152,7 @@ fn Preview.take_notice(edit self) -> Bool {
       self = Preview { has_hashes: @has_hashes, patched: @patched, reloads: @reloads + 1 }
       @open()
     }
-    :published(_) | :error(_) => panic("that isn't a notice")
+    :subscribed(_) | :published(_) | :error(_) => panic("that isn't a notice")
   }
 
   true
