@@ -909,3 +909,67 @@ test "a checkout of 100 files brings at most 100 patches" {
 test "twenty saves of one file bring at most twenty patches" {
   expect_no_flood("main=m1 > view; view=v0*", List.filled_by(20, i => "view=v{i + 1}*"))
 }
+
+const lazy_page = "main=m1 > view ~page; view=v1* > util; util=u1; page=p1* > util"
+
+// Loads page, which picks up u1 though u2 is saved during the load or just before it.
+fn load_beside_a_save(edit disk: Disk, is_saved_first: Bool) -> Preview {
+  var preview = Preview(disk)
+  if is_saved_first { disk.save("util=u2") }
+  preview.begin_load("main", "page")
+  if not is_saved_first {
+    preview.settle(disk)
+    disk.save("util=u2")
+    preview.settle(disk)
+  }
+
+  preview.end_load()
+  preview.settle(disk)
+  preview
+}
+
+test "a module that's loading doesn't miss a save during the load" {
+  var disk = disk_with(lazy_page)
+  with_broker(() => {
+    preview = load_beside_a_save(edit disk, is_saved_first: false)
+    expect preview.old_code(disk) == []
+    expect preview.holds("view", "util") and preview.holds("page", "util")
+    expect preview.reloads == 0
+  })
+}
+
+test "a module that's loading doesn't miss a save whose patch is still unread" {
+  var disk = disk_with(lazy_page)
+  with_broker(() => {
+    preview = load_beside_a_save(edit disk, is_saved_first: true)
+    expect preview.old_code(disk) == []
+    expect preview.holds("view", "util") and preview.holds("page", "util")
+    expect preview.reloads == 0
+  })
+}
+
+test "if the module that's loading doesn't accept, such a save reloads the page" {
+  var disk = disk_with(lazy_page.replace("p1*", "p1"))
+  with_broker(() => {
+    preview = load_beside_a_save(edit disk, is_saved_first: each(false, true))
+    expect preview.old_code(disk) == []
+    expect preview.reloads == 1
+  })
+}
+
+test "a load before an edit's patch doesn't hide the undo" {
+  var disk = disk_with("main=m1 > view ~page; view=v1*; page=p1")
+  with_broker(() => {
+    var preview = Preview(disk)
+    disk.save("view=v2*")
+    preview.begin_load("main", "page")
+    preview.end_load()
+    preview.settle(disk)
+    expect preview.old_code(disk) == []
+
+    disk.save("view=v1*")
+    preview.settle(disk)
+    expect preview.old_code(disk) == []
+    expect preview.holds("main", "page") and preview.reloads == 0
+  })
+}

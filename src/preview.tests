@@ -58,6 +58,8 @@ data Job {
   handovers: List<Handover> = [],
   fetched: Map<Text, Module> = Map(),
   has_run: Bool = false,
+  lazy_import: (Text, Text)? = none,  // the importer, and what it asked for
+  may_end: Bool = true,
 }
 
 // Finds the modules of this job that one leads to by ordinary imports, including itself.
@@ -75,6 +77,7 @@ pub type Preview {
   listed: List<Module> = [],  // in the latest subscription
   unread: Deque<Message> = Deque(),
   job: Job? = none,
+  load: Job? = none,
   pub readonly patched: List<Int> = [],  // the batch of each patch that it has carried out
   pub readonly reloads: Int = 0,
 }
@@ -111,9 +114,43 @@ fn Preview.subscribe(edit self, since: Int?) -> Int {
   }
 }
 
+// Unless it has to wait, begins a lazy load. That goes on until `end_load`, however few its files.
+pub fn Preview.begin_load(edit self, importer: Str, name: Str) {
+  if @load is not none { return }
+  wanted: List<Text> = if @running.has(name) { [] } else { [name] }
+  since = @subscribe_and_keep_notices(since: none)
+  @load = Job { since, wanted, lazy_import: (importer, name), may_end: false }
+}
+
+pub fn Preview.end_load(edit self) {
+  if edit @load is some(load) { load.may_end = true }
+}
+
+fn Preview.subscribe_and_keep_notices(edit self, since: Int?) -> Int {
+  @listed = @modules()
+  request = Request.subscribe(Subscribe { entry: "main", modules: @listed, since })
+  var batch = 0
+  for message in exchange("preview", "{json.encode(request)}\n") {
+    if message is :subscribed(receipt) { batch = receipt.batch } else { @unread.push_back(message) }
+  }
+
+  batch
+}
+
 // Returns false if there's nothing to do.
 pub fn Preview.step(edit self, disk: Disk) -> Bool {
-  var job = @job.take() else return @take_notice()
+  if @load is some(load) and (load.may_end or not load.has_run) {
+    @load = @advance(copy load, disk)
+  } else {
+    job = @job.take() else return @take_notice()
+    @job = @advance(job, disk)
+  }
+
+  true
+}
+
+// Returns none when the job is over.
+fn Preview.advance(edit self, take job: Job, disk: Disk) -> Job? {
   if job.wanted.get(job.fetched.size) is some(name) {
     file = disk.files[name]
     job.fetched[name] = file
@@ -125,12 +162,16 @@ pub fn Preview.step(edit self, disk: Disk) -> Bool {
     job.has_run = true
   } else {
     @discard_unused()
-    if @modules() != @listed { _ = @subscribe(job.since) }
-    return true
+    if job.lazy_import is not none {
+      _ = @subscribe_and_keep_notices(job.since)
+    } else if @modules() != @listed {
+      _ = @subscribe(job.since)
+    }
+
+    return none
   }
 
-  @job = job
-  true
+  job
 }
 
 pub fn Preview.settle(edit self, disk: Disk) {
@@ -175,6 +216,8 @@ fn Preview.run(edit self, job: Job) {
   for handover in job.handovers {
     for name in handover.modules { @hand_over(name, handover.to) }
   }
+
+  if job.lazy_import is some((importer, name)) { @hand_over(name, importer) }
 }
 
 fn Preview.next_version(self, name: Str) -> Int {
