@@ -861,8 +861,8 @@ fn Project.write_some(self, edit rng: random.Rng, edit disk: Disk) {
   }
 }
 
-// A file may be written at any step of the preview's, and reported a while later. This goes by
-// what's on disk and what's running, and by none of the broker's rules.
+// At any step of the preview's, a file may be written or reported, and a lazy load may be asked
+// for. This goes by what's on disk and what's running, and by none of the broker's rules.
 test "once the saves stop, a preview runs what's on disk, after one patch at most for each" (
   seed: u64,
 ) {
@@ -873,14 +873,19 @@ test "once the saves stop, a preview runs what's on disk, after one patch at mos
     var preview = Preview(disk)
     for _ in 0..10 {
       for _ in 0..rng.below(30) {
-        match rng.below(8) {
+        match rng.below(12) {
           0 => project.write_some(edit rng, edit disk)
           1 | 2 => disk.report()
+          3 | 4 => if rng.choice(preview.lazy_imports()) is some((importer, name)) {
+            preview.begin_load(importer, name)
+          }
+          5 => preview.end_load()
           else => _ = preview.step(disk)
         }
       }
 
       disk.report()
+      preview.end_load()
       while preview.step(disk) { expect Set.of(preview.patched).size == preview.patched.size }
       expect preview.old_code(disk) == []
       expect preview.reloads == 0 or not project.is_safe

@@ -255,3 +255,9 @@ pub fn Preview.old_code(self, disk: Disk) -> List<Text> {
 pub fn Preview.holds(self, importer: Str, imported: Str) -> Bool {
   @running.get(importer) is some(module) and module.holds.has(imported)
 }
+
+// Lists what the page could load now, each with its importer.
+pub fn Preview.lazy_imports(self) -> List<(Text, Text)> {
+  @running.values()
+    .flat_map(module => module.file.lazy_imports.map(name => (module.file.name, name)))
+}
