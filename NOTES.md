@@ -31,6 +31,10 @@
 8. A file that I haven't edited since a preview loaded it is never the reason for a reload or a
    rerun, so long as its hash is always given.
 9. One preview's hashes never change what another hears.
+10. Once the saves stop, a preview that follows README.md runs the latest save of each of its
+    modules, and none is left with an old import that it should have had replaced. That's so however
+    saves, loads and patches overlap.
+11. Such a preview carries out at most one patch for each batch.
 
 ## Other rules
 - A batch that's looked at again after `since` counts as a file's last save, for the batches that

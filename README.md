@@ -37,7 +37,7 @@ up to 8 MiB.
 
 | A client sends | With | Meaning |
 |-|-|-|
-| `subscribe` | `entry`, `modules`, and optionally `other_entries` and `since` | This is what I've loaded. It replaces what I said before. |
+| `subscribe` | `entry`, `modules`, and optionally `other_entries` and `since` | This is what I've loaded. It replaces what I said before. See [What a preview does](#what-a-preview-does). |
 | `publish` | `changed`, and optionally `hashes` | These files have been saved. |
 
 A module has a `name`, which is that of its file. It may have `imports`, in the order of its source,
@@ -76,29 +76,42 @@ in turn, then from each lazily imported module in the order of `modules`, and th
 that order. The broker can't know which lazy module really loaded first, so list them as they began
 to load.
 
-**A preview should discard the modules that nothing uses any more,** and leave them out when it
-subscribes again. A change that reaches a loaded module with nothing above it to accept reloads the
-page. An importer counts as accepting if it has that module, or one above it, as an accepted import.
+**A leftover module can reload the page,** since a change may reach it with nothing above it to
+accept. An importer counts as accepting if it has that module, or one above it, as an accepted import.
+
+**With `since`,** the broker looks again at the batches after that one, by the new subscription.
+Their notices follow the receipt.
 
 **A watcher should read each receipt before it closes.** If it doesn't, the broker still publishes
 the whole lines that it can read, but the system may discard some, above all from a long burst.
 
-**To miss no save,** a preview subscribes on both sides of each load:
-1. Just before, with what it has so far. At first that's only its entry points.
-2. Afterward, with its new graph, and with the `batch` of the first receipt as `since`.
+## What a preview does
+A notice is a `patch` or a `reload`. Keep reading from the broker even while you're sending to it.
 
-The broker looks at the later batches again with the new graph, so a notice may be repeated. An
-older `since` misses nothing, but may bring a reload for a save that the preview already has.
-There's no request for just the latest batch's number.
+1. **Do one job at a time,** either a load or a patch. The page's first load is a job, and so is each
+   lazy import. Other loads wait until the job is over, and so do notices, which you take in order.
+   An import that a module waits for as it runs is an ordinary one, and part of that module's job.
+2. **Before a load,** subscribe with what's running, and no `since`. At first that's only the entry
+   points. Wait for the receipt, whose `batch` is the job's *mark*. But if a notice that you haven't
+   carried out came before it, the mark is the first such notice's `batch` less one.
+3. **For a patch,** the mark is its `batch`. Fetch the modules in `rerun`, and any ordinary imports
+   that they now need. Run each once, in the order of `rerun`, but hold a module back for any of
+   them that it now leads to by ordinary imports, unless that one leads back. On such a circle, link
+   it to the new version that has yet to run, unless that import accepts its own replacement. Then
+   carry out the handovers.
+4. **After each job,** discard the modules that nothing uses any more. Subscribe with the rest, as
+   you fetched them, and with the mark as `since`. Drop every notice that came before the receipt,
+   even a reload, and then the job is over. After a patch, you may skip all that if the subscription
+   would list just what the last one did.
+5. **Reload** when you take a `reload`, if a patch fails, or if the connection ends. Then start
+   again on a new connection.
 
-**To carry out a patch,** fetch the modules in `rerun`, and the ordinary imports that they now need.
-Run each once, in the order of `rerun`, but hold a module back for any of them that it now leads to
-by ordinary imports, unless that one leads back. Then carry out the handovers. On a circle, link a
-module to the new version of an import that has yet to run, unless that accepts its own replacement.
+Once the saves stop, such a preview runs the latest save of each of its modules, and none holds an
+import that should have been replaced. It carries out at most one patch for each batch.
 
-Rerunning a patch can change what a module imports or accepts, or its hash. If it does, subscribe
-again, with the patch's `batch` as `since`. Ignore the notices that come before the receipt, since
-those that still matter come again after it. A preview whose connection ends should reload.
+Dropping a notice loses nothing, since step 4 brings it again if it still matters. So while a
+preview works through many saves, it may be sent each notice many times. Without hashes, the broker
+can't tell whether a job fetched a save from after its mark, so it may patch or reload for that.
 
 ## Accepting an import
 A store holds the page's state, and can take a new reducer without losing it. It says so like this:
@@ -160,9 +173,8 @@ and receipt.
 v1 reruns it again. That holds whenever the file's last save under this subscription had another
 hash or none. But batches from before the subscription, as with `since`, go by its hashes alone.
 
-**A preview should give the hashes of what it's running now,** and so subscribe again after a patch,
-with that patch's `batch` as `since`. Until it does, each save of v2 reruns view. If it gave v1
-again, it wouldn't hear of an undo.
+**A preview gives the hashes of what it's running now,** which is why it subscribes again after a
+patch. Until it does, each save of v2 reruns view. If it gave v1 again, it wouldn't hear of an undo.
 
 ## What's proved, and what's tested
 **Which files have changed.** These are proved for every subscription and every series of batches
@@ -239,6 +251,9 @@ sorts and its JSON.
 - That subscribing on both sides of a load brings just the saves made during it.
 - That a preview which reads the file for each patch ends up running what's on disk, through edits,
   undos and saves with no hash.
+- That a preview which follows [the list above](#what-a-preview-does) is left with no old code, and
+  carries out at most one patch for each batch. src/preview.tests is such a preview. It's run on
+  random pages whose imports change, with saves, loads and patches overlapping at every step.
 - Reading a request, unless it's written as Stet's own JSON library would write it.
 - Refusing a malformed request, such as one with bad `hashes`, and what follows any refusal: an
   error that gives the right reason, and closing the connection.

@@ -1,5 +1,5 @@
-// A preview that does what README.md asks, and the files that it runs. It takes one small step at a
-// time, so a test can save between any two. It's for use in a scene.
+// A preview that follows the list in README.md, and the files that it runs. It moves a little at a
+// time, so a test can save at any point. It's for use in a scene.
 import graph
 import json
 import server/scenarios { close, write_bytes }
@@ -53,8 +53,9 @@ data Running { file: Module, version: Int, holds: Map<Text, Int> }
 
 // A load or a patch.
 data Job {
-  since: Int,
+  mark: Int,
   wanted: List<Text>,
+  is_patch: Bool = false,
   handovers: List<Handover> = [],
   fetched: Map<Text, Module> = Map(),
   has_run: Bool = false,
@@ -75,9 +76,8 @@ pub type Preview {
   has_hashes: Bool,
   running: Map<Text, Running> = Map(),
   listed: List<Module> = [],  // in the latest subscription
-  unread: Deque<Message> = Deque(),
+  unread: List<Message> = [],
   job: Job? = none,
-  load: Job? = none,
   pub readonly patched: List<Int> = [],  // the batch of each patch that it has carried out
   pub readonly reloads: Int = 0,
 }
@@ -91,7 +91,7 @@ pub fn Preview.new(disk: Disk) -> Preview {
 }
 
 fn Preview.open(edit self) {
-  @job = Job { since: @subscribe(since: none), wanted: ["main"] }
+  @job = Job { mark: @subscribe(since: none), wanted: ["main"] }
 }
 
 fn Preview.modules(self) -> List<Module> {
@@ -103,54 +103,44 @@ fn Preview.modules(self) -> List<Module> {
   })
 }
 
-// Ignores the notices before the receipt, and returns its batch.
+// Ignores the notices before the receipt, and returns the last batch before any of them.
 fn Preview.subscribe(edit self, since: Int?) -> Int {
   @listed = @modules()
   request = Request.subscribe(Subscribe { entry: "main", modules: @listed, since })
-  for message in exchange("preview", "{json.encode(request)}\n") { @unread.push_back(message) }
-  loop {
-    message = @unread.pop_front() else panic("a subscription gets a receipt")
-    if message is :subscribed(receipt) { return receipt.batch }
+  @unread.append(exchange("preview", "{json.encode(request)}\n"))
+  mark = match @unread[0] {
+    :subscribed(receipt) => receipt.batch
+    :patch(notice) => notice.batch - 1
+    :reload(notice) => notice.batch - 1
+    :published(_) | :error(_) => panic("that's neither a receipt nor a notice")
   }
+
+  receipt =
+    @unread.find_where(message => message is :subscribed(_)) else panic("there's no receipt")
+  @unread.remove_range(0, receipt + 1)
+  mark
 }
 
-// Unless it has to wait, begins a lazy load. That goes on until `end_load`, however few its files.
+// Begins a lazy load, unless another job is in hand. It lasts until `end_load`.
 pub fn Preview.begin_load(edit self, importer: Str, name: Str) {
-  if @load is not none { return }
+  if @job is not none { return }
   wanted: List<Text> = if @running.has(name) { [] } else { [name] }
-  since = @subscribe_and_keep_notices(since: none)
-  @load = Job { since, wanted, lazy_import: (importer, name), may_end: false }
+  @job = Job {
+    mark: @subscribe(since: none),
+    wanted,
+    lazy_import: (importer, name),
+    may_end: false,
+  }
 }
 
 pub fn Preview.end_load(edit self) {
-  if edit @load is some(load) { load.may_end = true }
+  if edit @job is some(job) { job.may_end = true }
 }
 
-fn Preview.subscribe_and_keep_notices(edit self, since: Int?) -> Int {
-  @listed = @modules()
-  request = Request.subscribe(Subscribe { entry: "main", modules: @listed, since })
-  var batch = 0
-  for message in exchange("preview", "{json.encode(request)}\n") {
-    if message is :subscribed(receipt) { batch = receipt.batch } else { @unread.push_back(message) }
-  }
-
-  batch
-}
-
-// Returns false if there's nothing to do.
+// Returns false if there's nothing that it can do.
 pub fn Preview.step(edit self, disk: Disk) -> Bool {
-  if @load is some(load) and (load.may_end or not load.has_run) {
-    @load = @advance(copy load, disk)
-  } else {
-    job = @job.take() else return @take_notice()
-    @job = @advance(job, disk)
-  }
-
-  true
-}
-
-// Returns none when the job is over.
-fn Preview.advance(edit self, take job: Job, disk: Disk) -> Job? {
+  if @job is some(held) and held.has_run and not held.may_end { return false }
+  var job = @job.take() else return @take_notice()
   if job.wanted.get(job.fetched.size) is some(name) {
     file = disk.files[name]
     job.fetched[name] = file
@@ -162,16 +152,12 @@ fn Preview.advance(edit self, take job: Job, disk: Disk) -> Job? {
     job.has_run = true
   } else {
     @discard_unused()
-    if job.lazy_import is not none {
-      _ = @subscribe_and_keep_notices(job.since)
-    } else if @modules() != @listed {
-      _ = @subscribe(job.since)
-    }
-
-    return none
+    if not job.is_patch or @modules() != @listed { _ = @subscribe(job.mark) }
+    return true
   }
 
-  job
+  @job = job
+  true
 }
 
 pub fn Preview.settle(edit self, disk: Disk) {
@@ -179,14 +165,17 @@ pub fn Preview.settle(edit self, disk: Disk) {
 }
 
 fn Preview.take_notice(edit self) -> Bool {
-  if @unread.is_empty() {
-    for message in exchange("preview", "") { @unread.push_back(message) }
-  }
-
-  match @unread.pop_front() else return false {
+  if @unread.is_empty() { @unread = exchange("preview", "") }
+  if @unread.is_empty() { return false }
+  match @unread.remove(0) {
     :patch(patch) => {
       @patched.push(patch.batch)
-      @job = Job { since: patch.batch, wanted: patch.rerun, handovers: patch.handovers }
+      @job = Job {
+        mark: patch.batch,
+        wanted: patch.rerun,
+        handovers: patch.handovers,
+        is_patch: true,
+      }
     }
     :reload(_) => {
       close("preview")
