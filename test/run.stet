@@ -306,6 +306,33 @@ fn check_full_broker(port: net.Port) {
   for edit preview in previews { preview.expect_line(patch(batch, ["main"])) }
 }
 
+// Each has the size of a usual path.
+fn paths(count: Size) -> List<Text> { numbers(count).map(name => name.pad_start(58)) }
+
+// A compiler writes every file each time, though only the first has been edited.
+fn check_steady_saves(port: net.Port, previews: Size, files: Size, saves: Size) {
+  names = paths(files)
+  hash = "0".repeat(64)
+  page = [Module { name: "main", imports: names }]
+    + names.map(name => Module { name, accepts: true, hash })
+  var watcher = Client(port), clients = List<Client>(), hashes = hashed_alike(names, hash)
+  for _ in 0..previews {
+    var preview = Client(port)
+    preview.subscribe(page)
+    clients.push(preview)
+  }
+
+  for batch in 1..=saves {
+    hashes[names[0]] = batch.zero_pad(64)
+    if watcher.publish(names, hashes) != batch { panic("save {batch} got another number") }
+    for edit preview in clients { preview.expect_line(patch(batch, [names[0]])) }
+  }
+}
+
+fn memory_limit(value: Setting) -> List<exec.EnvVar> {
+  [exec.EnvVar { name: "STET_MEMORY", value }]
+}
+
 fn main() {
   port = settings.port("PORT") else panic("PORT isn't set")
   with_broker(port, [], () => {
@@ -332,9 +359,12 @@ fn main() {
   })
 
   // This leaves room for four connections.
-  with_broker(port, [exec.EnvVar { name: "STET_MEMORY", value: "64M" }], () => {
-    check_full_broker(port)
-  })
+  with_broker(port, memory_limit("64M"), () => check_full_broker(port))
+  with_broker(
+    port,
+    memory_limit("64M"),
+    () => check_steady_saves(port, previews: 1, files: 500, saves: 1500),
+  )
 }
 
 fn with_broker<E>(port: net.Port, variables: List<exec.EnvVar>, checks: fn() fails E) {
