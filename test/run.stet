@@ -63,9 +63,13 @@ fn Client.subscribe(edit self, modules: List<Module>, other_entries: List<Text> 
 
 // Returns the batch's number.
 fn Client.publish(edit self, changed: List<Text>, hashes: Map<Text, Text> = Map()) -> Int {
-  line = json.object().put("type", "publish").put("changed", changed)
-  @send(if hashes.is_empty() { line.finish() } else { line.put("hashes", hashes).finish() })
+  @send(publication(changed, hashes))
   json.parse(@receive()).at("batch").int()
+}
+
+fn publication(changed: List<Text>, hashes: Map<Text, Text> = Map()) -> Text {
+  line = json.object().put("type", "publish").put("changed", changed)
+  if hashes.is_empty() { line.finish() } else { line.put("hashes", hashes).finish() }
 }
 
 fn patch(batch: Int, rerun: List<Text>, handovers: List<Handover> = []) -> Text {
@@ -329,6 +333,51 @@ fn check_steady_saves(port: net.Port, previews: Size, files: Size, saves: Size) 
   }
 }
 
+fn hashed_publication(names: List<Text>, hash: Str) -> Text {
+  publication(names, hashed_alike(names, hash))
+}
+
+// Sends a save this many times, in bursts, and expects a receipt for each.
+fn Client.repeat(edit self, save: Str, count: Size) {
+  for sent in 0..count by 500 {
+    burst = min(500, count - sent)
+    @send(List.filled(burst, save).join("\n"))
+    for _ in 0..burst {
+      reply = @receive()
+      if not reply.starts_with(`{"type":"published"`) { panic("a save got {reply}") }
+    }
+  }
+}
+
+// A save that a new broker takes is taken whatever came before it. Each large one needs over half
+// of the memory, and the small ones are repeated until they're more than the history holds.
+fn check_any_history(port: net.Port, mebibytes: Size) {
+  large: List<Text> = [
+    publication(List.filled(11_000 * mebibytes, "")),
+    hashed_publication(short_names(2_000 * mebibytes), ""),
+    hashed_publication(paths(500 * mebibytes), "0".repeat(64)),
+    publication(List.filled(10 * mebibytes, "x".repeat(10_000))),
+  ]
+
+  small: List<(Text, Size)> = [
+    (publication([]), 2_200 * mebibytes),
+    (hashed_publication(["a"], "1"), 600 * mebibytes),
+    (hashed_publication(paths(500), "0".repeat(64)), mebibytes),
+  ]
+
+  var watcher = Client(port)
+  for (earlier, count) in large.map(save => (save, Size(1))) + small {
+    for save in large {
+      watcher.repeat(earlier, count)
+      watcher.repeat(save, 1)
+    }
+  }
+
+  var preview = Client(port)
+  preview.subscribe([Module { name: "main", accepts: true }])
+  preview.expect_line(patch(watcher.publish(["main"]), ["main"]))
+}
+
 fn memory_limit(value: Setting) -> List<exec.EnvVar> {
   [exec.EnvVar { name: "STET_MEMORY", value }]
 }
@@ -364,6 +413,15 @@ fn main() {
     port,
     memory_limit("64M"),
     () => check_steady_saves(port, previews: 1, files: 500, saves: 1500),
+  )
+  with_broker(port, memory_limit("32M"), () => check_any_history(port, mebibytes: 32))
+  with_broker(port, memory_limit("64M"), () => check_any_history(port, mebibytes: 64))
+
+  // These previews leave little room for anything else.
+  with_broker(
+    port,
+    memory_limit("64M"),
+    () => check_steady_saves(port, previews: 3, files: 12_000, saves: 20),
   )
 }
 
