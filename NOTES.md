@@ -35,6 +35,7 @@
     modules, and none is left with an old import that it should have had replaced. That's so however
     saves, loads and patches overlap.
 11. Such a preview carries out at most one patch for each batch.
+12. The batches that the broker remembers never stop it from taking a save.
 
 ## Other rules
 - A batch that's looked at again after `since` counts as a file's last save, for the batches that
@@ -60,7 +61,8 @@
 - An empty batch gets a number. One connection may both subscribe and publish.
 - If a client leaves or stays stuck with batches unanswered, those that can still be read are
   published, up to the first line that's unfinished or isn't a request.
-- The broker remembers about 64 MiB of batches. A preview that needs an older one gets an error.
+- A batch that's larger than the whole history is remembered until the next one, unless memory is
+  short.
 - A client may be silent for as long as it likes between lines. It's disconnected if it stalls for
   60 seconds in the middle of one, or reads nothing for that long while the broker waits to write.
 - A full broker refuses the newcomer. It has room for a connection for each 16 MiB of its memory

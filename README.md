@@ -176,6 +176,17 @@ hash or none. But batches from before the subscription, as with `since`, go by i
 **A preview gives the hashes of what it's running now,** which is why it subscribes again after a
 patch. Until it does, each save of v2 reruns view. If it gave v1 again, it wouldn't hear of an undo.
 
+## Memory
+The broker remembers the latest batches, for `since` and for previews that are behind. It keeps about
+64 MiB of them, or an eighth of its memory limit if that's less. The limit is `STET_MEMORY`, or else
+the container's or the machine's. So `STET_MEMORY=64M` keeps 8 MiB, which is some 45 batches of 500
+files with hashes, and `512M` keeps the full amount.
+
+It forgets more, down to a 256th of the limit, when large previews or a large line leave it short of
+memory. So the batches that it remembers don't stop it from taking a save. A preview that needs a
+forgotten one gets an error, and reloads. A line that's too large for the limit even then has its
+connection reset.
+
 ## What's proved, and what's tested
 **Which files have changed.** These are proved for every subscription and every series of batches
 (src/edits.stet):
@@ -231,6 +242,8 @@ src/history.stet). A preview's place is the last batch that the broker has dealt
 - One preview's hashes never change what another hears. Part of this is proved: each preview is
   judged by its own hashes, and answering a subscription leaves the shared history of batches alone.
   That the history is also left alone while a preview's notices are worked out is only tested.
+  This leaves out a shortage of memory, when any line may have old batches forgotten before it's
+  answered.
 - A well-formed subscription is accepted unless it lists a module twice, lacks one of its entry
   points or has a `since` that's out of range. A new preview's place is the latest batch.
   Subscribing again keeps that place or goes back to `since`, and the receipt says where it is.
@@ -258,6 +271,7 @@ sorts and its JSON.
 - Refusing a malformed request, such as one with bad `hashes`, and what follows any refusal: an
   error that gives the right reason, and closing the connection.
 - The names in the JSON, and leaving out `handovers` when there are none.
+- That remembered batches never stop a save, through the built program with limits of 32 and 64 MiB.
 - The 60-second limits, how much history is kept, a full broker, and shutting down.
 - The largest messages, such as a circle of 220,000 modules, a patch with 140,000 handovers or a
   batch with 555,000 hashes, through the built program.

@@ -1,7 +1,9 @@
 // The latest batches of changed files, numbered from 1. This is all that connections share.
+import runtime
 import shared_state { SharedState, Table, Visitor }
 
-// Older batches are forgotten once the history takes about this many bytes.
+// Older batches are forgotten once the history takes about this many bytes, or an eighth of the
+// memory limit if that's less.
 const max_history_size = 64 << 20
 
 // Roughly what it takes to keep a batch, a name or a hash, apart from the text.
@@ -49,7 +51,31 @@ pub type History {
 fn History.visit_tables(edit self, edit visitor: Visitor) { @batches.visit(edit visitor) }
 
 pub fn new() -> SharedState<History> {
-  shared_state.new(History { max_size: max_history_size }, History.visit_tables)
+  max_size = match runtime.read(:memory_limit) {
+    none => max_history_size
+    some(limit) => min(max_history_size, limit / 8)
+  }
+
+  shared_state.new(History { max_size }, History.visit_tables)
+}
+
+// Forgets batches if memory is too short to parse this line and publish it. Call it before parsing,
+// since by then the runtime may have stopped the task.
+pub fn make_room_for(line: [u8]) {
+  limit = runtime.read(:memory_limit) else return
+  in_use = runtime.read(:memory) else return
+  shared = runtime.read(:memory_long_lived) else return
+
+  // The runtime refuses to copy a batch past three quarters of the limit. The sizes here are rough,
+  // so they get half of what the connections leave of that.
+  room = (limit / 4 * 3 - (in_use - shared)) / 2
+  strings = line.count(byte => byte == '"') / 2
+
+  // The last few small batches would free next to nothing, and a preview may still need them.
+  max_size = max(room - 2 * line.size - overhead * strings, limit / 256)
+  if shared_state.read(Batches, history => history.size > max_size) {
+    shared_state.change(Batches, (history, _) => history.shrink_to(max_size))
+  }
 }
 
 fn size_of(batch: Frozen<Batch>) -> Int {
@@ -70,8 +96,22 @@ pub fn History.publish(edit self, take batch: Frozen<Batch>) -> Int {
       or identical(@batches.get(number), (old self).batches.get(number))
   }
 
-  @size += size_of(batch)
-  while @size > @max_size and @oldest <= @latest {
+  size = size_of(batch)
+  @shrink_to(@max_size - size)
+  @size += size
+  @latest += 1
+  @batches.put(@latest, batch)
+  @latest
+}
+
+// Forgets the oldest batches, until the rest fit or there are none.
+fn History.shrink_to(edit self, max_size: Int) {
+  claim @latest == old @latest
+  claim every number: Int {
+    @batches.get(number) is none or identical(@batches.get(number), (old self).batches.get(number))
+  }
+
+  while @size > max_size and @oldest <= @latest {
     invariant every number: Int {
       @batches.get(number) is none
         or identical(@batches.get(number), (old self).batches.get(number))
@@ -82,9 +122,8 @@ pub fn History.publish(edit self, take batch: Frozen<Batch>) -> Int {
     @oldest += 1
   }
 
-  @latest += 1
-  @batches.put(@latest, batch)
-  @latest
+  // A table keeps the room that its rows once took.
+  if @oldest > @latest { @batches = Table() }
 }
 
 // Returns none if the batch has been forgotten, or hasn't been published yet.

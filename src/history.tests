@@ -38,3 +38,16 @@ test "a hash takes room in the history, unless its file isn't in the batch" {
   expect history.kept() == [3]
   expect history.batch(3)?.hashes == hashes
 }
+
+test "making room may forget even the latest batch, and the numbers go on" {
+  size = size_of(batch_of("a"))
+  var history = History { max_size: 3 * size }
+  for file in ["a", "b", "c"] { _ = history.publish(batch_of(file)) }
+  history.shrink_to(2 * size)
+  expect history.kept() == [2, 3]
+  history.shrink_to(size - 1)
+  expect history.kept().is_empty()
+
+  for file in ["d", "e", "f"] { _ = history.publish(batch_of(file)) }
+  expect history.kept() == [4, 5, 6]
+}

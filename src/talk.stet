@@ -3,7 +3,8 @@
 import net
 import tasks
 import server/listener { Connection }
-import ./protocol { Message, Problem, max_line_size }
+import ./history
+import ./protocol { Message, Problem, Request, max_line_size }
 import ./session { Session, batch_published }
 
 // A socket holds less than this, so only a client that goes on sending is cut short by it.
@@ -76,7 +77,12 @@ fn reply(edit connection: Connection, edit client: Session, line: [u8]) {
     Session.answer.calls.size == 1 and Connection.send.calls.size == 1
   }
 
-  connection.send(client.answer(protocol.parse(line)).line())
+  connection.send(client.answer(parse(line)).line())
+}
+
+fn parse(line: [u8]) -> Request {
+  history.make_room_for(line)
+  protocol.parse(line)
 }
 
 // Once a send has failed, a Connection won't read any more, so this goes to its socket. There's one
@@ -98,7 +104,7 @@ fn publish_unanswered(input: [u8]) {
   end = input.find_last('\n') else return
   for line in input[..end].split('\n') {
     if (line.strip_suffix("\r") else line).size > max_line_size { return }
-    request = protocol.parse(line)
+    request = parse(line)
     if request is :publish(_) { _ = client.answer(request) }
     if not tasks.yield_now() { return }
   }

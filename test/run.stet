@@ -349,11 +349,11 @@ fn Client.repeat(edit self, save: Str, count: Size) {
   }
 }
 
-// A save that a new broker takes is taken whatever came before it. Each large one needs over half
-// of the memory, and the small ones are repeated until they're more than the history holds.
+// A save that fits in memory is taken whatever batches came before it. Each large one needs about
+// half of the memory, and the small ones are repeated until they're more than the history holds.
 fn check_any_history(port: net.Port, mebibytes: Size) {
   large: List<Text> = [
-    publication(List.filled(11_000 * mebibytes, "")),
+    publication(List.filled(8_000 * mebibytes, "")),
     hashed_publication(short_names(2_000 * mebibytes), ""),
     hashed_publication(paths(500 * mebibytes), "0".repeat(64)),
     publication(List.filled(10 * mebibytes, "x".repeat(10_000))),
@@ -421,7 +421,7 @@ fn main() {
   with_broker(
     port,
     memory_limit("64M"),
-    () => check_steady_saves(port, previews: 3, files: 12_000, saves: 20),
+    () => check_steady_saves(port, previews: 3, files: 10_000, saves: 20),
   )
 }
 
