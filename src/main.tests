@@ -344,6 +344,46 @@ test "an edit that was looked at again can be undone, but an undo that's looked 
   })
 }
 
+// Returns the notices for a preview that loads this page while each of these batches is saved.
+fn load_during(batches: [Str], page: Str) -> List<Text> {
+  expect subscribe("preview", "main") == [subscribed(0)]
+  for files in batches { _ = rewrite(files) }
+  replies = send("preview", subscription(page, since: 0))
+  expect replies[0] == subscribed(0)
+  replies[1..]
+}
+
+test "two edits during a load are no news to a preview that loaded the second" {
+  with_broker(() => {
+    expect load_during(["cfg=c2", "cfg=c3"], "main > cfg; cfg=c3") == []
+    _ = rewrite("cfg=c2")
+    expect receive("preview") == [`{"type":"reload","batch":3,"path":["cfg","main"]}`]
+  })
+}
+
+test "a preview that didn't load the last edit hears of each with another hash" {
+  path: List<Text> = ["cfg", "main"]
+  with_broker(() => {
+    expect load_during(["cfg=c2", "cfg=c3"], "main > cfg; cfg=c2") == [reload(2, path)]
+    expect send("preview", subscription("main > cfg; cfg=c1", since: 0))
+      == [subscribed(0), reload(1, path), reload(2, path)]
+  })
+}
+
+test "an edit that a later save has replaced doesn't hide the rest of its batch" {
+  with_broker(() => {
+    expect load_during(["cfg=c2 view=v2", "cfg=c3"], "main > cfg view; cfg=c3; view=v1*")
+      == [`{"type":"patch","batch":1,"rerun":["view"]}`]
+  })
+}
+
+test "a last save with no hash excuses no earlier one" {
+  with_broker(() => {
+    expect load_during(["cfg=c2 view=v2", "cfg"], "main > cfg view; cfg=c3; view=v1*")
+      == [reload(1, ["cfg", "main"]), reload(2, ["cfg", "main"])]
+  })
+}
+
 test "a preview hears of each batch since it subscribed, in order, and of none before" {
   with_broker(() => {
     _ = publish(["app"])
