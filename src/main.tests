@@ -758,7 +758,12 @@ fn ModelTab.load(edit self, tab: Tab, page: Page, hash: Hash, since: Int?, saves
     @heard = since else saves.size
     expected.push(subscribed(@heard))
     for at in @heard..saves.size {
-      if not @has_hash_of(saves[at]) { expected.append(notices(page, saves[at].file, at + 1)) }
+      file = saves[at].file
+      is_up_to_date =
+        saves.last_where(save => save.file == file) is some(last) and @has_hash_of(last)
+      if not @has_hash_of(saves[at]) and not is_up_to_date {
+        expected.append(notices(page, file, at + 1))
+      }
     }
   }
 
@@ -850,6 +855,19 @@ test "a preview runs what's on disk, and keeps its state" (
       if is_view_rerun(receive("preview")) { running = on_disk }
       expect running == on_disk
     }
+  })
+}
+
+test "a preview that has loaded the latest build hears of none before it" (
+  during: Builds,
+  last: Version,
+) {
+  with_broker(() => {
+    _ = subscribe("preview", "main=m1")
+    for build in during { _ = build.run() }
+    running = Build { view: last, is_hashed: true }.run()
+    line = subscription("main=m1 > view; view={running.name}", since: 0)
+    expect send("preview", line) == [subscribed(0)]
   })
 }
 
