@@ -7,9 +7,6 @@
 2. Should the broker take a patched preview to have the batch's hash? It doesn't, since it can't
    know what the preview fetched. Each further save of v2 reruns the module, until the preview
    subscribes again with v2. So in rule 8, "loaded" is what the latest subscription says.
-3. Should a batch that's looked at again be skipped if a later one has the preview's hash? It isn't,
-   since the hashes differ. So two edits during a load bring a notice for the first, though the
-   preview may have loaded the second.
 
 ## Rules that must always hold
 1. A preview that never loaded a changed file hears nothing.

@@ -77,7 +77,8 @@ that order. The broker can't know which lazy module really loaded first, so list
 to load.
 
 **A leftover module can reload the page,** since a change may reach it with nothing above it to
-accept. An importer counts as accepting if it has that module, or one above it, as an accepted import.
+accept. An importer counts as accepting if it has that module, or one above it, as an accepted
+import.
 
 **With `since`,** the broker looks again at the batches after that one, by the new subscription.
 Their notices follow the receipt.
@@ -88,9 +89,9 @@ the whole lines that it can read, but the system may discard some, above all fro
 ## What a preview does
 A notice is a `patch` or a `reload`. Keep reading from the broker even while you're sending to it.
 
-1. **Do one job at a time,** either a load or a patch. The page's first load is a job, and so is each
-   lazy import. Other loads wait until the job is over, and so do notices, which you take in order.
-   An import that a module waits for as it runs is an ordinary one, and part of that module's job.
+1. **Do one job at a time,** either a load or a patch. The page's first load is a job, and so is
+   each lazy import. Other loads wait until the job is over, and so do notices, which you take in
+   order. An import that a module waits for as it runs is an ordinary one, and part of the same job.
 2. **Before a load,** subscribe with what's running, and no `since`. At first that's only the entry
    points. Wait for the receipt, whose `batch` is the job's *mark*. But if a notice that you haven't
    carried out came before it, the mark is the first such notice's `batch` less one.
@@ -169,18 +170,22 @@ If the hashes differ, or either is missing, the file has changed. A hash is any 
 empty one, and is compared exactly. The broker never reads a file, and every batch gets its number
 and receipt.
 
+**Having a file's last save excuses the earlier ones.** If its last save before a subscription has
+that subscription's hash, the earlier saves that `since` brings back haven't changed it either. So
+two edits during a load are no news to a preview that fetched the second.
+
 **Undoing an edit is a change.** After the patch above, the preview runs v2, so a save of view with
 v1 reruns it again. That holds whenever the file's last save under this subscription had another
-hash or none. But batches from before the subscription, as with `since`, go by its hashes alone.
+hash or none. But an undo from before the subscription, as with `since`, is no change.
 
 **A preview gives the hashes of what it's running now,** which is why it subscribes again after a
 patch. Until it does, each save of v2 reruns view. If it gave v1 again, it wouldn't hear of an undo.
 
 ## Memory
-The broker remembers the latest batches, for `since` and for previews that are behind. It keeps about
-64 MiB of them, or an eighth of its memory limit if that's less. The limit is `STET_MEMORY`, or else
-the container's or the machine's. So `STET_MEMORY=64M` keeps 8 MiB, which is some 45 batches of 500
-files with hashes, and `512M` keeps the full amount.
+The broker remembers the latest batches, for `since` and for previews that are behind. It keeps
+about 64 MiB of them, or an eighth of its memory limit if that's less. The limit is `STET_MEMORY`,
+or else the container's or the machine's. So `STET_MEMORY=64M` keeps 8 MiB, which is some 45 batches
+of 500 files with hashes, and `512M` keeps the full amount.
 
 It forgets more, down to a 256th of the limit, when large previews or a large line leave it short of
 memory. So the batches that it remembers don't stop it from taking a save. A preview that needs a
@@ -190,7 +195,9 @@ connection reset.
 ## What's proved, and what's tested
 **Which files have changed.** These are proved for every subscription and every series of batches
 (src/edits.stet):
-- A saved file has changed if its hash differs from the subscription's, or either is missing.
+- A saved file has changed if its hash differs from the subscription's, or either is missing. The
+  one exception is a save from before the subscription, which hasn't changed the file if its last
+  save before the subscription has that hash.
 - If the two are the same, it has changed only for an undo: the batch came after the subscription,
   and the file's previous save had another hash or none.
 - So a file whose every save has had the subscription's hash never counts as changed.

@@ -5,9 +5,12 @@ import ./rules
 
 // What has been saved under one subscription. A preview may be running an edit that it heard of, so
 // the save that undoes the edit is a change, though it has the subscription's hash.
+//
+// The backlog is the batches from before the subscription that the preview is still to be told of.
+// They're all taken in at the start, since a file's last save among them can excuse the others.
 pub type Edits {
   pub readonly subscribed_after: Int,  // the latest batch when the preview subscribed
-  pub readonly seen: ProofOnly<List<Batch>> = proof_only([]),  // each batch so far
+  pub readonly seen: ProofOnly<List<Batch>> = proof_only([]),  // the backlog, and each batch since
   unedited: Set<Text>,  // the modules with a hash, unless their last save had another or none
 }
 
@@ -44,12 +47,16 @@ pub spec fn Edits.is_unchanged(
   batch: Batch,
   name: Str,
 ) -> Bool {
-  has_same_hash(page, batch, name)
-    and (number <= @subscribed_after or is_unedited(page, @seen, name))
+  if number <= @subscribed_after {
+    has_same_hash(page, batch, name) or batch.changed.has(name) and is_unedited(page, @seen, name)
+  } else {
+    has_same_hash(page, batch, name) and is_unedited(page, @seen, name)
+  }
 }
 
-pub fn Edits.new(page: ImportGraph, subscribed_after: Int) -> Edits {
-  claim result.is_for(page) and result.seen.size == 0
+pub fn Edits.new(page: ImportGraph, subscribed_after: Int, backlog: [Frozen<Batch>]) -> Edits {
+  claim result.is_for(page) and result.seen.size == backlog.size
+  claim every at, batch in backlog { identical(result.seen[at], batch.value) }
   claim result.subscribed_after == subscribed_after
 
   var unedited = Set<Text>()
@@ -64,21 +71,32 @@ pub fn Edits.new(page: ImportGraph, subscribed_after: Int) -> Edits {
     if module.hash is not none { unedited.add(module.name) }
   }
 
-  Edits { subscribed_after, unedited }
+  var edits = Edits { subscribed_after, unedited }
+  for at, batch in backlog {
+    invariant edits.is_for(page) and edits.subscribed_after == subscribed_after
+    invariant edits.seen.size == at
+      and every done in 0..at { identical(edits.seen[done], backlog[done].value) }
+
+    edits.take_in(page, batch.value, with_same_hash(page, batch.value))
+  }
+
+  edits
 }
 
-// Takes in the next batch, and returns those of its files that haven't changed for the preview.
+// Returns those files of the preview's next batch that haven't changed for it.
 pub fn Edits.sift(edit self, page: ImportGraph, number: Int, batch: Batch) -> Set<Text> {
   proved require @is_for(page)
-  claim @is_for(page) and identical(@seen, old @seen + [batch])
-  claim @subscribed_after == old @subscribed_after
+  claim @is_for(page) and @subscribed_after == old @subscribed_after
+  claim identical(@seen, if number <= @subscribed_after { old @seen } else { old @seen + [batch] })
   claim every name: Text {
     result.has(name) == (old self).is_unchanged(page, number, batch, name)
   }
 
   // A file that was never edited disturbs nobody, so long as its hash is always given.
   claim every name in batch.changed {
-    if has_only_same_hash(page, @seen, name) { result.has(name) }
+    if has_only_same_hash(page, old @seen, name) and has_same_hash(page, batch, name) {
+      result.has(name)
+    }
   } by {
     never_edited(page, old @seen, name)
   }
@@ -96,10 +114,41 @@ pub fn Edits.sift(edit self, page: ImportGraph, number: Int, batch: Batch) -> Se
     last_save_decides(page, old @seen, at, name)
   }
 
-  same = with_same_hash(page, batch)
+  // A save in the backlog is passed over just if the preview has it, or has the file's last save.
+  claim every at, last in old @seen {
+    every name in last.changed {
+      if number <= @subscribed_after
+          and batch.changed.has(name)
+          and every later in (old @seen)[at + 1..] { not later.changed.has(name) } {
+        result.has(name) == (has_same_hash(page, batch, name) or has_same_hash(page, last, name))
+      }
+    }
+  } by {
+    last_save_decides(page, old @seen, at, name)
+  }
 
-  // A save from before the subscription is there for any rerun to load, so even an undo is no news.
-  unchanged = same.filter(name => number <= @subscribed_after or @unedited.has(name))
+  var same = with_same_hash(page, batch)
+  if number <= @subscribed_after {
+    // A save from before the subscription is there for any rerun to load, so even an undo is no
+    // news.
+    for name in batch.changed {
+      if @unedited.has(name) { same.add(name) }
+    }
+
+    return same
+  }
+
+  unchanged = same.filter(name => @unedited.has(name))
+  @take_in(page, batch, same)
+  unchanged
+}
+
+fn Edits.take_in(edit self, page: ImportGraph, batch: Batch, same: Set<Text>) {
+  proved require @is_for(page)
+  proved require every name: Text { same.has(name) == has_same_hash(page, batch, name) }
+  claim @is_for(page) and identical(@seen, old @seen + [batch])
+  claim @subscribed_after == old @subscribed_after
+
   for at, name in batch.changed {
     invariant every other: Text {
       @unedited.has(other)
@@ -110,7 +159,6 @@ pub fn Edits.sift(edit self, page: ImportGraph, number: Int, batch: Batch) -> Se
   }
 
   @seen = proof_only(@seen + [batch])
-  unchanged
 }
 
 // A name may be in `changed` many times, but its hash is compared only once.

@@ -133,6 +133,19 @@ pub fn History.batch(self, number: Int) -> Frozen<Batch>? {
   @batches.get(number)
 }
 
+// Returns the batches after this one, apart from any that have been forgotten.
+pub fn History.after(self, number: Int) -> List<Frozen<Batch>> {
+  claim every at, batch in result { identical(@batch(@latest - result.size + 1 + at), batch) }
+  claim every other: Int {
+    (other > @latest - result.size and other <= @latest)
+      == (other > number and @batch(other) is not none)
+  }
+
+  before = max(number, @oldest - 1)
+  if before >= @latest { return [] }
+  List.filled_by(@latest - before, at => @batches.at(before + 1 + at))
+}
+
 // A preview first subscribed after the batch `joined`, and has been told all that concerns it up to
 // the batch `heard`.
 pub data Place { joined: Int, heard: Int }

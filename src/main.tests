@@ -337,7 +337,7 @@ test "an edit that was looked at again can be undone, but an undo that's looked 
     _ = subscribe("preview", "main")
     for files in ["view=v2", "util=u2", "util=u1"] { _ = rewrite(files) }
     expect send("preview", subscription(hashed_page, since: 0))
-      == [subscribed(0), patch(1, ["view"]), patch(2, ["util", "view"])]
+      == [subscribed(0), patch(1, ["view"])]
 
     _ = rewrite("view=v1 util=u1")
     expect receive("preview") == [patch(4, ["view"])]

@@ -17,6 +17,9 @@ pub type Session { preview: Preview? = none }
 type Preview { page: ImportGraph, place: Place, edits: Edits }
   claim @edits.is_for(@page)
 
+// How many batches have been dealt with that came after the subscription.
+spec fn Preview.new_batches(self) -> Int { max(@place.heard - @edits.subscribed_after, 0) }
+
 pub fn Session.new() -> Session { Session {} }
 
 pub fn Session.answer(edit self, take request: Request) -> Message {
@@ -49,14 +52,18 @@ pub fn Session.answer(edit self, take request: Request) -> Message {
         })
   }
 
-  // A subscription replaces the graph, and forgets the edits. Its receipt has the preview's place.
+  // A subscription replaces the graph, and forgets the edits but for those after the preview's
+  // place. Its receipt has that place.
   claim if succeeds and old request is :subscribe(asked) {
     @preview is some(preview)
       and preview.page.modules == asked.modules
       and (every name: Text {
         rules.is_entry(preview.page, name) == (name == asked.entry or asked.other_entries.has(name))
       })
-      and preview.edits.seen.size == 0
+      and (last History.after(_, number) returned backlog
+        and number == preview.place.heard
+        and preview.edits.seen.size == backlog.size
+        and every at, batch in backlog { identical(preview.edits.seen[at], batch.value) })
       and (result is :subscribed(receipt) and receipt.batch == preview.place.heard)
       and any latest_batch returned latest {
         place_after_subscribing(old @preview?.place, asked.since, latest) == preview.place
@@ -100,7 +107,8 @@ pub fn Session.catch_up(edit self, edit connection: Connection) {
       some(before) => @preview is some(after)
         and identical(after.page, before.page)
         and after.edits.subscribed_after == before.edits.subscribed_after
-        and after.edits.seen.size == before.edits.seen.size + tell.calls.size
+        and after.edits.seen.size - after.new_batches()
+          == before.edits.seen.size - before.new_batches()
         and after.place.joined == before.place.joined
         and after.place.heard == before.place.heard + tell.calls.size
         and tell never failed
@@ -113,7 +121,8 @@ pub fn Session.catch_up(edit self, edit connection: Connection) {
   edit preview = @preview else return
   for number in preview.place.heard + 1..=latest_batch() {
     invariant old @preview is some(before)
-      and preview.edits.seen.size == before.edits.seen.size + tell.calls.size
+      and preview.edits.seen.size - preview.new_batches()
+        == before.edits.seen.size - before.new_batches()
 
     tell(edit connection, preview.page, edit preview.edits, number)
     preview.place.heard = number
@@ -122,6 +131,10 @@ pub fn Session.catch_up(edit self, edit connection: Connection) {
 }
 
 fn latest_batch() -> Int { shared_state.read(Batches, history => history.latest) }
+
+fn batches_after(number: Int) -> List<Frozen<Batch>> {
+  shared_state.read(Batches, history => history.after(number))
+}
 
 fn publish(take files: Batch) -> Int {
   batch = Frozen.of(files)
@@ -140,18 +153,25 @@ fn subscribe(take subscription: Subscribe, place: Place?) -> Preview {
   latest = latest_batch()
   next = place_after_subscribing(place, since, latest)
     else fail Problem { reason: "since has to be a batch that this connection has been told of" }
-  edits = Edits(page, latest)
+  edits = Edits(page, latest, batches_after(next.heard))
   Preview { page, place: next, edits }
 }
 
 fn tell(edit connection: Connection, page: ImportGraph, edit edits: Edits, number: Int) {
   proved require edits.is_for(page)
 
-  // The batch is taken in, whether or not the preview hears of it.
+  // A batch that's new is taken in, whether or not the preview hears of it.
   claim edits.is_for(page) and edits.subscribed_after == old edits.subscribed_after
   claim if succeeds {
     last History.batch returned some(batch)
-      and identical(edits.seen, old edits.seen + [batch.value])
+      and identical(
+        edits.seen,
+        if number <= edits.subscribed_after {
+          old edits.seen
+        } else {
+          old edits.seen + [batch.value]
+        },
+      )
   }
 
   // The decision is about this page, and the files that the history has under this number, apart

@@ -48,15 +48,18 @@ fn Client.expect_line(edit self, expected: Str) {
   }
 }
 
-fn Client.subscribe(edit self, modules: List<Module>, other_entries: List<Text> = []) {
-  @send(
-    json.object()
-      .put("type", "subscribe")
-      .put("entry", modules[0].name)
-      .put("other_entries", other_entries)
-      .put("modules", modules)
-      .finish()
-  )
+fn Client.subscribe(
+  edit self,
+  modules: List<Module>,
+  other_entries: List<Text> = [],
+  since: Int? = none,
+) {
+  line = json.object()
+    .put("type", "subscribe")
+    .put("entry", modules[0].name)
+    .put("other_entries", other_entries)
+    .put("modules", modules)
+  @send(if since is some(batch) { line.put("since", batch).finish() } else { line.finish() })
   reply = @receive()
   if not reply.starts_with(`{"type":"subscribed"`) { panic("a subscription got {reply}") }
 }
@@ -207,6 +210,22 @@ fn check_most_hashes(port: net.Port) {
     _ = preview.publish(names, hashes)
     preview.expect_line(reload(preview.publish([last], hashed_alike(numbers(700_000), "")), [last]))
   }
+}
+
+// The largest subscription looks again at the largest batch, which edits just one of its files.
+fn check_largest_backlog(port: net.Port) {
+  var preview = Client(port)
+  names = short_names(555_000)
+  loaded = names[..335_000]
+  last = loaded[loaded.size - 1]
+  preview.subscribe([Module { name: "main" }])
+  since = preview.publish([])
+  var edited = hashed_alike(names, "")
+  edited[last] = "edited"
+  batch = preview.publish(names, edited)
+
+  preview.subscribe(loaded.map(name => Module { name, hash: "" }), since: since)
+  preview.expect_line(reload(batch, [last]))
 }
 
 // A long hash mustn't be copied or compared each time that its file is named.
@@ -396,6 +415,7 @@ fn main() {
     check_most_modules(port, 555_000, imports: 0)
     check_most_modules(port, 1 << 19, imports: 174_000)
     check_most_hashes(port)
+    check_largest_backlog(port)
     check_longest_hash(port)
     check_long_name(port)
     check_longest_handover(port)
