@@ -187,10 +187,10 @@ about 64 MiB of them, or an eighth of its memory limit if that's less. The limit
 or else the container's or the machine's. So `STET_MEMORY=64M` keeps 8 MiB, which is some 45 batches
 of 500 files with hashes, and `512M` keeps the full amount.
 
-It forgets more, down to a 256th of the limit, when large previews or a large line leave it short of
-memory. So the batches that it remembers don't stop it from taking a save. A preview that needs a
-forgotten one gets an error, and reloads. A line that's too large for the limit even then has its
-connection reset.
+It forgets more, down to a 256th of the limit, when that's needed to make room for a save, as with a
+very large one or large previews. So the batches that it remembers don't stop it from taking a save.
+A preview that needs a forgotten one gets an error, and reloads. A line that's too large for the
+memory that's left has its connection reset.
 
 ## What's proved, and what's tested
 **Which files have changed.** These are proved for every subscription and every series of batches
@@ -248,9 +248,8 @@ src/history.stet). A preview's place is the last batch that the broker has dealt
   forgotten, and the oldest are forgotten first.
 - One preview's hashes never change what another hears. Part of this is proved: each preview is
   judged by its own hashes, and answering a subscription leaves the shared history of batches alone.
-  That the history is also left alone while a preview's notices are worked out is only tested.
-  This leaves out a shortage of memory, when any line may have old batches forgotten before it's
-  answered.
+  That the history is also left alone while a subscription is read, and while a preview's notices
+  are worked out, is only tested. Previews do share the broker's memory, as under [Memory](#memory).
 - A well-formed subscription is accepted unless it lists a module twice, lacks one of its entry
   points or has a `since` that's out of range. A new preview's place is the latest batch.
   Subscribing again keeps that place or goes back to `since`, and the receipt says where it is.

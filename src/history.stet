@@ -59,23 +59,20 @@ pub fn new() -> SharedState<History> {
   shared_state.new(History { max_size }, History.visit_tables)
 }
 
-// Forgets batches if memory is too short to parse this line and publish it. Call it before parsing,
-// since by then the runtime may have stopped the task.
-pub fn make_room_for(line: [u8]) {
-  limit = runtime.read(:memory_limit) else return
-  in_use = runtime.read(:memory) else return
-  shared = runtime.read(:memory_long_lived) else return
+// If memory is too short to parse and publish this line, returns the size that the history has to
+// shrink to.
+pub fn size_leaving_room_for(line: [u8]) -> Int? {
+  limit = try runtime.read(:memory_limit)
+  held_by_connections = (try runtime.read(:memory)) - (try runtime.read(:memory_long_lived))
 
   // The runtime refuses to copy a batch past three quarters of the limit. The sizes here are rough,
   // so they get half of what the connections leave of that.
-  room = (limit / 4 * 3 - (in_use - shared)) / 2
+  room = (limit / 4 * 3 - held_by_connections) / 2
   strings = line.count(byte => byte == '"') / 2
 
   // The last few small batches would free next to nothing, and a preview may still need them.
   max_size = max(room - 2 * line.size - overhead * strings, limit / 256)
-  if shared_state.read(Batches, history => history.size > max_size) {
-    shared_state.change(Batches, (history, _) => history.shrink_to(max_size))
-  }
+  if shared_state.read(Batches, history => history.size > max_size) { max_size } else { none }
 }
 
 fn size_of(batch: Frozen<Batch>) -> Int {
@@ -105,7 +102,7 @@ pub fn History.publish(edit self, take batch: Frozen<Batch>) -> Int {
 }
 
 // Forgets the oldest batches, until the rest fit or there are none.
-fn History.shrink_to(edit self, max_size: Int) {
+pub fn History.shrink_to(edit self, max_size: Int) {
   claim @latest == old @latest
   claim every number: Int {
     @batches.get(number) is none or identical(@batches.get(number), (old self).batches.get(number))

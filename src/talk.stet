@@ -1,9 +1,10 @@
 // Handles one connection. Each preview works through the history in its own task, so a slow one
 // holds up nobody else.
 import net
+import shared_state
 import tasks
 import server/listener { Connection }
-import ./history
+import ./history { Batches }
 import ./protocol { Message, Problem, Request, max_line_size }
 import ./session { Session, batch_published }
 
@@ -80,8 +81,13 @@ fn reply(edit connection: Connection, edit client: Session, line: [u8]) {
   connection.send(client.answer(parse(line)).line())
 }
 
+// Room for a save is made first, since parsing may be what runs out of memory. None is made for a
+// subscription, as one preview's hashes could then cost another its batches.
 fn parse(line: [u8]) -> Request {
-  history.make_room_for(line)
+  if history.size_leaving_room_for(line) is some(size) and protocol.is_publish(line) {
+    shared_state.change(Batches, (batches, _) => batches.shrink_to(size))
+  }
+
   protocol.parse(line)
 }
 

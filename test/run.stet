@@ -397,6 +397,19 @@ fn check_any_history(port: net.Port, mebibytes: Size) {
   preview.expect_line(patch(watcher.publish(["main"]), ["main"]))
 }
 
+// Batches are forgotten to make room for a save, but not for another preview's hashes.
+fn check_neighbor_with_long_hash(port: net.Port) {
+  var preview = Client(port), neighbor = Client(port)
+  preview.subscribe([Module { name: "main" }])
+  batch = preview.publish(["app"])
+
+  // This nearly fills the history.
+  preview.repeat(hashed_publication(paths(500), "0".repeat(64)), 40)
+  neighbor.subscribe([Module { name: "main", hash: "x".repeat(max_line_size - 200) }])
+  preview.subscribe([Module { name: "app", accepts: true }], since: batch - 1)
+  preview.expect_line(patch(batch, ["app"]))
+}
+
 fn memory_limit(value: Setting) -> List<exec.EnvVar> {
   [exec.EnvVar { name: "STET_MEMORY", value }]
 }
@@ -436,6 +449,7 @@ fn main() {
   )
   with_broker(port, memory_limit("32M"), () => check_any_history(port, mebibytes: 32))
   with_broker(port, memory_limit("64M"), () => check_any_history(port, mebibytes: 64))
+  with_broker(port, memory_limit("64M"), () => check_neighbor_with_long_hash(port))
 
   // These previews leave little room for anything else.
   with_broker(
