@@ -108,6 +108,7 @@ pub fn History.shrink_to(edit self, max_size: Int) {
     @batches.get(number) is none or identical(@batches.get(number), (old self).batches.get(number))
   }
 
+  first = @oldest
   while @size > max_size and @oldest <= @latest {
     invariant every number: Int {
       @batches.get(number) is none
@@ -119,8 +120,19 @@ pub fn History.shrink_to(edit self, max_size: Int) {
     @oldest += 1
   }
 
-  // A table keeps the room that its rows once took.
-  if @oldest > @latest { @batches = Table() }
+  // A table keeps the room that its rows once took, so if most have gone, the rest get a new one.
+  if @oldest - first > @latest + 1 - @oldest {
+    var kept = Table<Int, Frozen<Batch>>()
+    for number in @oldest..@latest + 1 {
+      invariant every other: Int {
+        identical(kept.get(other), if other < number { @batches.get(other) } else { none })
+      }
+
+      kept.put(number, @batches.at(number))
+    }
+
+    @batches = kept
+  }
 }
 
 // Returns none if the batch has been forgotten, or hasn't been published yet.
