@@ -73,7 +73,6 @@ pub fn Edits.new(page: ImportGraph, subscribed_after: Int, backlog: [Frozen<Batc
 
   var edits = Edits { subscribed_after, unedited }
   for at, batch in backlog {
-    invariant edits.is_for(page) and edits.subscribed_after == subscribed_after
     invariant edits.seen.size == at
       and every done in 0..at { identical(edits.seen[done], backlog[done].value) }
 
@@ -123,8 +122,6 @@ pub fn Edits.sift(edit self, page: ImportGraph, number: Int, batch: Batch) -> Se
         result.has(name) == (has_same_hash(page, batch, name) or has_same_hash(page, last, name))
       }
     }
-  } by {
-    last_save_decides(page, old @seen, at, name)
   }
 
   var same = with_same_hash(page, batch)

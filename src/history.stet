@@ -110,11 +110,6 @@ pub fn History.shrink_to(edit self, max_size: Int) {
 
   first = @oldest
   while @size > max_size and @oldest <= @latest {
-    invariant every number: Int {
-      @batches.get(number) is none
-        or identical(@batches.get(number), (old self).batches.get(number))
-    }
-
     @size -= size_of(@batches.at(@oldest))
     @batches.remove(@oldest)
     @oldest += 1
