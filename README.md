@@ -91,7 +91,7 @@ A notice is a `patch` or a `reload`. Keep reading from the broker even while you
 
 1. **Do one job at a time,** either a load or a patch. The page's first load is a job, and so is
    each lazy import. Other loads wait until the job is over, and so do notices, which you take in
-   order. An import that a module waits for as it runs is an ordinary one, and part of the same job.
+   order. An import that a module waits for as it runs is an ordinary one, and part of its job.
 2. **Before a load,** subscribe with what's running, and no `since`. At first that's only the entry
    points. Wait for the receipt, whose `batch` is the job's *mark*. But if a notice that you haven't
    carried out came before it, the mark is the first such notice's `batch` less one.
@@ -100,10 +100,10 @@ A notice is a `patch` or a `reload`. Keep reading from the broker even while you
    them that it now leads to by ordinary imports, unless that one leads back. On such a circle, link
    it to the new version that has yet to run, unless that import accepts its own replacement. Then
    carry out the handovers.
-4. **After each job,** discard the modules that nothing uses any more. Subscribe with the rest, as
-   you fetched them, and with the mark as `since`. Drop every notice that came before the receipt,
-   even a reload, and then the job is over. After a patch, you may skip all that if the subscription
-   would list just what the last one did.
+4. **After each job,** discard the modules that nothing uses any more. Subscribe with the rest, and
+   with the mark as `since`. Describe and hash each module as you fetched it, whatever is on disk
+   now. Drop every notice that came before the receipt, even a reload, and then the job is over.
+   After a patch, you needn't subscribe or drop anything if you'd list just what you last did.
 5. **Reload** when you take a `reload`, if a patch fails, or if the connection ends. Then start
    again on a new connection.
 
