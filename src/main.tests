@@ -3,70 +3,16 @@ import json
 import random
 import tasks
 import server/scenarios { checkpoint, close, send_sigterm, wait, write_bytes, write_bytes_until }
+import ./client {
+  error, exchange, expect_refused, patch, publication, publish, published, receive, reload, send,
+  subscribe, subscribed, subscription, with_broker,
+}
 import ./imports { Module }
 import ./preview { Disk, Preview }
-import ./protocol { Publish, Request, Subscribe }
+import ./protocol { Request, Subscribe }
 import ./sketch { modules_of }
 
 with scenarios
-
-fn with_broker(scenario: fn()) { scenarios.run(main, settings: ["--port", "8090"], scenario) }
-
-// Sends text on the named connection, which stays open, and returns the lines that arrive.
-fn exchange(connection: Str, text: Str) -> List<Text> {
-  write_bytes(connection, text, 1s).bytes().utf8_lossy().lines().map(line => copy line)
-}
-
-fn send(connection: Str, line: Str) -> List<Text> { exchange(connection, "{line}\n") }
-
-fn receive(connection: Str) -> List<Text> { exchange(connection, "") }
-
-fn publication(changed: List<Text>) -> Text {
-  `{"type":"publish","changed":` + json.encode(changed) + "}"
-}
-
-fn publish(changed: List<Text>, watcher: Str = "watcher") -> List<Text> {
-  send(watcher, publication(changed))
-}
-
-// In "main=m1 util", both files are in the batch, and main has the hash m1.
-fn rewrite(files: Str, watcher: Str = "watcher") -> List<Text> {
-  var batch = Publish { changed: [] }
-  for word in files.words() {
-    (name, given) = word.cut('=')
-    batch.changed.push(name)
-    if given is some(hash) { batch.hashes[name] = hash }
-  }
-
-  send(watcher, json.encode(Request.publish(batch)))
-}
-
-fn subscription(sketch: Str, since: Int? = none) -> Text {
-  json.encode(Request.subscribe(Subscribe { entry: "main", modules: modules_of(sketch), since }))
-}
-
-fn subscribe(preview: Str, sketch: Str) -> List<Text> { send(preview, subscription(sketch)) }
-
-fn subscribed(batch: Int) -> Text { `{"type":"subscribed","batch":` + "{batch}}" }
-
-fn published(batch: Int) -> Text { `{"type":"published","batch":` + "{batch}}" }
-
-fn patch(batch: Int, rerun: List<Text>) -> Text {
-  `{"type":"patch","batch":` + "{batch}" + `,"rerun":` + json.encode(rerun) + "}"
-}
-
-fn reload(batch: Int, path: List<Text>) -> Text {
-  `{"type":"reload","batch":` + "{batch}" + `,"path":` + json.encode(path) + "}"
-}
-
-fn error(reason: Str) -> Text { `{"type":"error","reason":` + json.quote(reason) + "}" }
-
-// Expects that a line gets this error and nothing else, and that the connection is then closed.
-fn expect_refused(connection: Str, line: Str, reason: Str) {
-  reply = write_bytes(connection, "{line}\n", 1s)
-  expect reply.bytes().utf8_lossy() == "{error(reason)}\n"
-  expect reply.is_closed()
-}
 
 test "batches are numbered from 1, whoever publishes them" {
   with_broker(() => {
@@ -110,6 +56,7 @@ test "hashes have to be an object of strings, with no name twice" {
     }
 
     expect send("watcher", start + `{"main":"","ghost":"g1"}}`) == [published(1)]
+    expect send("watcher", start + `{}}`) == [published(2)]
   })
 }
 
@@ -228,7 +175,7 @@ const hashed_page =
 test "of the files that are saved together, only those with a new hash have changed" {
   with_broker(() => {
     _ = subscribe("preview", hashed_page)
-    _ = rewrite("main=m1 store=s1 reducer=r1 view=v2 util=u1")
+    _ = publish(["main=m1", "store=s1", "reducer=r1", "view=v2", "util=u1"])
     expect receive("preview") == [`{"type":"patch","batch":1,"rerun":["view"]}`]
   })
 }
@@ -236,9 +183,9 @@ test "of the files that are saved together, only those with a new hash have chan
 test "a batch that changes nothing still gets a number, and hashes are compared exactly" {
   with_broker(() => {
     _ = subscribe("preview", hashed_page)
-    expect rewrite("main=m1 util=u1") == [published(1)]
+    expect publish(["main=m1", "util=u1"]) == [published(1)]
     expect receive("preview").is_empty()
-    _ = rewrite("main=M1")
+    _ = publish(["main=M1"])
     expect receive("preview") == [reload(2, ["main"])]
   })
 }
@@ -246,7 +193,7 @@ test "a batch that changes nothing still gets a number, and hashes are compared 
 test "an unchanged module is still rerun or handed an import for another file's change" {
   with_broker(() => {
     _ = subscribe("preview", hashed_page)
-    _ = rewrite("util=u2 view=v1 reducer=r2 store=s1")
+    _ = publish(["util=u2", "view=v1", "reducer=r2", "store=s1"])
     expect receive("preview") == [
       `{"type":"patch","batch":1,"rerun":["reducer","util","view"],`
         + `"handovers":[{"to":"store","modules":["reducer"]}]}`,
@@ -257,7 +204,7 @@ test "an unchanged module is still rerun or handed an import for another file's 
 test "an unchanged module may be on a reload's path, but doesn't begin it" {
   with_broker(() => {
     _ = subscribe("preview", hashed_page)
-    _ = rewrite("main=m1 store=s2")
+    _ = publish(["main=m1", "store=s2"])
     expect receive("preview") == [reload(1, ["store", "main"])]
   })
 }
@@ -266,7 +213,7 @@ test "a file with no hash has changed, and the hash of one that isn't in the bat
   with_broker(() => {
     _ = subscribe("preview", hashed_page)
     _ = send("watcher", `{"type":"publish","changed":["util"],"hashes":{"main":"m2","ghost":"g1"}}`)
-    _ = rewrite("main=m1")
+    _ = publish(["main=m1"])
     expect receive("preview") == [patch(1, ["util", "view"])]
   })
 }
@@ -276,7 +223,7 @@ test "each preview is judged by its own hashes" {
     _ = subscribe("first", hashed_page)
     _ = subscribe("second", hashed_page.replace("u1", "u2"))
     _ = subscribe("third", "main > store view; store > +reducer; reducer; view* > util; util")
-    _ = rewrite("util=u2")
+    _ = publish(["util=u2"])
     expect receive("first") == [patch(1, ["util", "view"])]
     expect receive("second").is_empty()
     expect receive("third") == [patch(1, ["util", "view"])]
@@ -286,8 +233,8 @@ test "each preview is judged by its own hashes" {
 test "batches that are looked at again go by the new subscription's hashes" {
   with_broker(() => {
     expect subscribe("preview", "main") == [subscribed(0)]
-    expect rewrite("store=s1") == [published(1)]
-    expect rewrite("util=u2") == [published(2)]
+    expect publish(["store=s1"]) == [published(1)]
+    expect publish(["util=u2"]) == [published(2)]
     expect send("preview", subscription(hashed_page, since: 0))
       == [subscribed(0), `{"type":"patch","batch":2,"rerun":["util","view"]}`]
   })
@@ -311,10 +258,10 @@ test "the empty string is a hash like any other, and null isn't one" {
 test "undoing an edit is a change, but writing the file again after that isn't" {
   with_broker(() => {
     _ = subscribe("preview", hashed_page)
-    for files in [each("view=v2", "view"), "main=m1", "view=v1 main=m1", "view=v1"] {
-      _ = rewrite(files)
-    }
-
+    _ = publish([each("view=v2", "view")])
+    _ = publish(["main=m1"])
+    _ = publish(["view=v1", "main=m1"])
+    _ = publish(["view=v1"])
     expect receive("preview") == [patch(1, ["view"]), patch(3, ["view"])]
   })
 }
@@ -322,12 +269,12 @@ test "undoing an edit is a change, but writing the file again after that isn't" 
 test "an edit is a change each time it's saved, until the preview subscribes with its hash" {
   with_broker(() => {
     _ = subscribe("preview", hashed_page)
-    for _ in 0..2 { _ = rewrite("view=v2") }
+    for _ in 0..2 { _ = publish(["view=v2"]) }
     expect receive("preview") == [patch(1, ["view"]), patch(2, ["view"])]
 
     line = subscription(hashed_page.replace("v1", "v2"), since: 1)
     expect send("preview", line) == [subscribed(1)]
-    for files in ["view=v2", "view=v1"] { _ = rewrite(files) }
+    for file in ["view=v2", "view=v1"] { _ = publish([file]) }
     expect receive("preview") == [patch(4, ["view"])]
   })
 }
@@ -335,19 +282,19 @@ test "an edit is a change each time it's saved, until the preview subscribes wit
 test "an edit that was looked at again can be undone, but an undo that's looked at again is no news" {
   with_broker(() => {
     _ = subscribe("preview", "main")
-    for files in ["view=v2", "util=u2", "util=u1"] { _ = rewrite(files) }
+    for file in ["view=v2", "util=u2", "util=u1"] { _ = publish([file]) }
     expect send("preview", subscription(hashed_page, since: 0))
       == [subscribed(0), patch(1, ["view"])]
 
-    _ = rewrite("view=v1 util=u1")
+    _ = publish(["view=v1", "util=u1"])
     expect receive("preview") == [patch(4, ["view"])]
   })
 }
 
 // Returns the notices for a preview that loads this page while each of these batches is saved.
-fn load_during(batches: [Str], page: Str) -> List<Text> {
+fn load_during(batches: [List<Text>], page: Str) -> List<Text> {
   expect subscribe("preview", "main") == [subscribed(0)]
-  for files in batches { _ = rewrite(files) }
+  for files in batches { _ = publish(files) }
   replies = send("preview", subscription(page, since: 0))
   expect replies[0] == subscribed(0)
   replies[1..]
@@ -355,8 +302,8 @@ fn load_during(batches: [Str], page: Str) -> List<Text> {
 
 test "two edits during a load are no news to a preview that loaded the second" {
   with_broker(() => {
-    expect load_during(["cfg=c2", "cfg=c3"], "main > cfg; cfg=c3") == []
-    _ = rewrite("cfg=c2")
+    expect load_during([["cfg=c2"], ["cfg=c3"]], "main > cfg; cfg=c3") == []
+    _ = publish(["cfg=c2"])
     expect receive("preview") == [`{"type":"reload","batch":3,"path":["cfg","main"]}`]
   })
 }
@@ -364,7 +311,7 @@ test "two edits during a load are no news to a preview that loaded the second" {
 test "a preview that didn't load the last edit hears of each with another hash" {
   path: List<Text> = ["cfg", "main"]
   with_broker(() => {
-    expect load_during(["cfg=c2", "cfg=c3"], "main > cfg; cfg=c2") == [reload(2, path)]
+    expect load_during([["cfg=c2"], ["cfg=c3"]], "main > cfg; cfg=c2") == [reload(2, path)]
     expect send("preview", subscription("main > cfg; cfg=c1", since: 0))
       == [subscribed(0), reload(1, path), reload(2, path)]
   })
@@ -372,14 +319,14 @@ test "a preview that didn't load the last edit hears of each with another hash" 
 
 test "an edit that a later save has replaced doesn't hide the rest of its batch" {
   with_broker(() => {
-    expect load_during(["cfg=c2 view=v2", "cfg=c3"], "main > cfg view; cfg=c3; view=v1*")
+    expect load_during([["cfg=c2", "view=v2"], ["cfg=c3"]], "main > cfg view; cfg=c3; view=v1*")
       == [`{"type":"patch","batch":1,"rerun":["view"]}`]
   })
 }
 
 test "a last save with no hash excuses no earlier one" {
   with_broker(() => {
-    expect load_during(["cfg=c2 view=v2", "cfg"], "main > cfg view; cfg=c3; view=v1*")
+    expect load_during([["cfg=c2", "view=v2"], ["cfg"]], "main > cfg view; cfg=c3; view=v1*")
       == [reload(1, ["cfg", "main"]), reload(2, ["cfg", "main"])]
   })
 }
@@ -510,7 +457,7 @@ test "watchers that save at once disturb just the previews with other hashes" {
     for hash in ["one", "two"] { _ = subscribe(hash, "main={hash}*") }
     replies = simulate(only: [], () => tasks.map_index(3, i => match i {
       0 => subscribe("late", "main=one*")
-      else => rewrite("main=one", "watcher-{i}")
+      else => publish(["main=one"], "watcher-{i}")
     }))
 
     expect [0, 1, 2].any(heard => replies[0] == [subscribed(heard)])
@@ -792,13 +739,8 @@ test "previews hear what a plain list of the saves says they should" (actions: A
           }
 
           saves.push(save)
-          reply = if hash is :missing {
-            publish([file.name])
-          } else {
-            rewrite("{file.name}={hash.name}")
-          }
-
-          expect reply == [published(saves.size)]
+          saved: Text = if hash is :missing { file.name } else { "{file.name}={hash.name}" }
+          expect publish([saved]) == [published(saves.size)]
         }
         :load(tab, page, hash) => tabs[Int(tab)].load(tab, page, hash, none, saves)
         :load_since(tab, page, hash, back) =>
@@ -821,7 +763,7 @@ type Version = v1 | v2 | v3
 type Builds = List<Build> where it.size <= 8
 
 fn Build.run(self) -> Version {
-  _ = rewrite(if @is_hashed { "main=m1 view={@view.name}" } else { "main=m1 view" })
+  _ = publish(["main=m1", if @is_hashed { "view={@view.name}" } else { "view" }])
   @view
 }
 

@@ -2,10 +2,11 @@
 // time, so a test can save at any point. It's for use in a scene.
 import graph
 import json
-import server/scenarios { close, write_bytes }
+import server/scenarios { close }
+import ./client { publish, published, receive, send }
 import ./handover { Handover }
 import ./imports { Module }
-import ./protocol { Message, Publish, Request, Subscribe }
+import ./protocol { Message, Request, Subscribe }
 import ./sketch { modules_of }
 
 // A file's hash stands for the rest of its code. It's only sent if `has_hashes` is set.
@@ -27,14 +28,12 @@ pub fn Disk.write(edit self, file: Module) {
 
 // The watcher publishes what has been written since it last looked.
 pub fn Disk.report(edit self) {
-  var batch = Publish { changed: replace(edit @unreported, Set()).keys() }
-  for name in batch.changed {
-    if @has_hashes and @files[name].hash is some(hash) { batch.hashes[name] = hash }
-  }
+  files = replace(edit @unreported, Set()).map(name => {
+    if @has_hashes and @files[name].hash is some(hash) { "{name}={hash}" } else { copy name }
+  })
 
   @batches += 1
-  replies = exchange("watcher", "{json.encode(Request.publish(batch))}\n")
-  expect replies is [:published(receipt)] and receipt.batch == @batches
+  expect publish(files) == [published(@batches)]
 }
 
 pub fn Disk.save(edit self, sketch: Str) {
@@ -42,9 +41,8 @@ pub fn Disk.save(edit self, sketch: Str) {
   @report()
 }
 
-fn exchange(connection: Str, text: Str) -> List<Message> {
-  lines = write_bytes(connection, text, 1s).bytes().utf8_lossy()
-  lines.lines().map(line => json.decode<Message>(line) catch _ { panic("the broker sent {line}") })
+fn messages_in(lines: [Text]) -> List<Message> {
+  lines.map(line => json.decode<Message>(line) catch _ { panic("the broker sent {line}") })
 }
 
 // An importer holds one version of each import. A module that accepts its own replacement swaps its
@@ -107,7 +105,7 @@ fn Preview.modules(self) -> List<Module> {
 fn Preview.subscribe(edit self, since: Int?) -> Int {
   @listed = @modules()
   request = Request.subscribe(Subscribe { entry: "main", modules: @listed, since })
-  @unread.append(exchange("preview", "{json.encode(request)}\n"))
+  @unread.append(messages_in(send("preview", json.encode(request))))
   mark = match @unread[0] {
     :subscribed(receipt) => receipt.batch
     :patch(notice) => notice.batch - 1
@@ -165,7 +163,7 @@ pub fn Preview.settle(edit self, disk: Disk) {
 }
 
 fn Preview.take_notice(edit self) -> Bool {
-  if @unread.is_empty() { @unread = exchange("preview", "") }
+  if @unread.is_empty() { @unread = messages_in(receive("preview")) }
   if @unread.is_empty() { return false }
   match @unread.remove(0) {
     :patch(patch) => {
