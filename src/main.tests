@@ -291,12 +291,18 @@ test "an edit that was looked at again can be undone, but an undo that's looked 
   })
 }
 
-// Returns the notices for a preview that loads this page while each of these batches is saved.
-fn load_during(batches: [List<Text>], page: Str) -> List<Text> {
-  expect subscribe("preview", "main") == [subscribed(0)]
+// Does what README.md tells a preview to do, while it loads this page and each of these batches is
+// saved. It starts with what's `running`, when the latest batch is `mark`. Returns its notices.
+fn load_during(
+  batches: [List<Text>],
+  page: Str,
+  running: Str = "main",
+  mark: Int = 0,
+) -> List<Text> {
+  expect subscribe("preview", running) == [subscribed(mark)]
   for files in batches { _ = publish(files) }
-  replies = send("preview", subscription(page, since: 0))
-  expect replies[0] == subscribed(0)
+  replies = send("preview", subscription(page, since: mark))
+  expect replies[0] == subscribed(mark)
   replies[1..]
 }
 
@@ -362,21 +368,11 @@ test "with since, a preview hears of a save that it missed while it loaded a new
   })
 }
 
-// Does what README.md tells a preview to do, while it loads price, and returns its notices.
-fn load_price(saved_before: [File], saved_during: [File]) -> List<Text> {
-  expect subscribe("preview", "main > price") == [subscribed(0)]
-  for file in saved_before { _ = publish([file.name]) }
-
-  since = json.parse(subscribe("preview", "main > price")[0]).at("batch").int()
-  for file in saved_during { _ = publish([file.name]) }
-  replies = send("preview", subscription("main > price; price", since))
-  expect replies[0] == subscribed(since)
-  replies[1..]
-}
-
 test "a preview doesn't reload for a save from before it loaded the file" {
   with_broker(() => {
-    expect load_price(saved_before: [:price], saved_during: []).is_empty()
+    expect subscribe("preview", "main > price") == [subscribed(0)]
+    _ = publish(["price"])
+    expect load_during([], "main > price; price", running: "main > price", mark: 1).is_empty()
   })
 }
 
@@ -384,14 +380,19 @@ type Files = List<File> where it.size <= 6
 
 test "a preview hears of just the saves during a load" (before: Files, during: Files) {
   with_broker(() => {
-    var expected = List<Text>()
+    expect subscribe("preview", "main > price") == [subscribed(0)]
+    for file in before { _ = publish([file.name]) }
+
+    var batches = List<List<Text>>(), expected = List<Text>()
     for at, file in during {
+      batches.push([file.name])
       if file is :price {
         expected.push(reload(before.size + at + 1, ["price", "main"]))
       }
     }
 
-    expect load_price(before, during) == expected
+    expect load_during(batches, "main > price; price", running: "main > price", mark: before.size)
+      == expected
   })
 }
 
@@ -466,32 +467,44 @@ test "watchers that save at once disturb just the previews with other hashes" {
   })
 }
 
+// A save of util brings this page a patch so long that the broker soon waits to write to a preview
+// that isn't reading. Such a preview is stuck.
+const long_name: Text = "x".repeat(40_000)
+const long_page: Text = "main > {long_name}; {long_name}* > util; util"
+const saves_to_get_stuck = 5
+
+fn get_stuck(previews: [Str]) {
+  for preview in previews { _ = subscribe(preview, long_page) }
+  for _ in 0..saves_to_get_stuck { _ = publish(["util"]) }
+}
+
+// What a stuck preview has yet to read.
+fn long_patches() -> List<Text> {
+  List.filled_by(saves_to_get_stuck, i => patch(i + 1, ["util", long_name]))
+}
+
 test "a preview that stops reading, or leaves, holds up nobody else" {
   with_broker(() => {
-    long_name = "x".repeat(40_000)
-    _ = subscribe("stuck", "main > {long_name}; {long_name}* > util; util")
+    _ = subscribe("stuck", long_page)
     _ = subscribe("gone", "main* > util; util")
     _ = subscribe("lively", "main* > util; util")
     close("gone")
-    for batch in 1..=5 {
+    for batch in 1..=saves_to_get_stuck {
       expect publish(["util"]) == [published(batch)]
       expect receive("lively") == [patch(batch, ["util", "main"])]
     }
 
-    expect receive("stuck") == List.filled_by(5, i => patch(i + 1, ["util", long_name]))
+    expect receive("stuck") == long_patches()
   })
 }
 
 test "a preview that stays stuck loses its connection, and no notice is skipped before that" {
   with_broker(() => {
-    long_name = "x".repeat(40_000)
-    _ = subscribe("stuck", "main > {long_name}; {long_name}* > util; util")
-    for _ in 0..5 { _ = publish(["util"]) }
+    get_stuck(["stuck"])
     wait(2m)
 
     reply = write_bytes("stuck", "", 1s)
-    notices = List.filled_by(5, i => patch(i + 1, ["util", long_name])).join("\n")
-    expect notices.bytes.starts_with(reply.bytes())
+    expect long_patches().join("\n").bytes.starts_with(reply.bytes())
     expect reply.is_closed()
   })
 }
@@ -535,14 +548,9 @@ test "a client that stalls within a line has 60 seconds" {
 
 test "a preview may be stuck for 60 seconds and miss nothing, but no longer" {
   with_broker(() => {
-    long_name = "x".repeat(40_000)
-    for preview in ["back", "late"] {
-      _ = subscribe(preview, "main > {long_name}; {long_name}* > util; util")
-    }
-
-    for _ in 0..5 { _ = publish(["util"]) }
+    get_stuck(["back", "late"])
     wait(57s)
-    expect receive("back") == List.filled_by(5, i => patch(i + 1, ["util", long_name]))
+    expect receive("back") == long_patches()
     wait(6s)
     expect write_bytes("late", "", 1s).is_closed()
   })
@@ -597,8 +605,7 @@ test "each save that arrives is published once, whatever becomes of its sender" 
   // fit in one read. test/run.stet sends more than that over a real socket.
   large = if ending is :leaves { 200 } else { 5000 }
   with_broker(() => {
-    long_name = "x".repeat(40_000)
-    _ = subscribe("sender", "main > {long_name}; {long_name}* > util; util")
+    _ = subscribe("sender", long_page)
     _ = subscribe("preview", "main > odd even; odd*; even*")
 
     var text = "", expected = List<Text>()
@@ -629,9 +636,7 @@ test "each save that arrives is published once, whatever becomes of its sender" 
 
 test "a stuck client can't stay connected by sending" {
   with_broker(() => {
-    long_name = "x".repeat(40_000)
-    _ = subscribe("stuck", "main > {long_name}; {long_name}* > util; util")
-    for _ in 0..5 { _ = publish(["util"]) }
+    get_stuck(["stuck"])
     wait(60s)
     ends = List.filled_by(6, _ => {
       wait(500ms)
