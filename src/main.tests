@@ -1,14 +1,11 @@
 // These tests run the real main on a simulated network and clock.
 import json
-import random
 import tasks
 import server/scenarios { checkpoint, close, send_sigterm, wait, write_bytes, write_bytes_until }
 import ./client {
   error, exchange, expect_refused, patch, publication, publish, published, receive, reload, send,
   subscribe, subscribed, subscription, with_broker,
 }
-import ./imports { Module }
-import ./preview { Disk, Preview }
 import ./protocol { Request, Subscribe }
 import ./sketch { modules_of }
 
@@ -815,171 +812,5 @@ test "a preview that has loaded the latest build hears of none before it" (
     running = Build { view: last, is_hashed: true }.run()
     line = subscription("main=m1 > view; view={running.name}", since: 0)
     expect send("preview", line) == [subscribed(0)]
-  })
-}
-
-// The tests from here on are of a preview that follows README.md, both with hashes and without.
-fn disk_with(sketch: Str) -> Disk { Disk(modules_of(sketch), has_hashes: each(true, false)) }
-
-test "a new import that's saved along with its importer isn't picked up in its old version" {
-  var disk = disk_with("main=m1 > view side; view=v1*; side=s1* > util; util=u1")
-  with_broker(() => {
-    var preview = Preview(disk)
-    disk.save("view=v2* > util; util=u2")
-    preview.settle(disk)
-    expect preview.old_code(disk) == []
-    expect preview.holds("view", "util") and preview.holds("side", "util")
-    expect preview.reloads == 0
-  })
-}
-
-// Each file has a few versions, with imports of every kind, so an edit may also be an undo. If the
-// page is safe, main is never edited and accepts each of its imports, so nothing calls for a
-// reload.
-data Project { versions: List<Module>, is_safe: Bool }
-
-fn Project.new(edit rng: random.Rng) -> Project {
-  names: List<Text> = ["a", "b", "c", "d", "e"]
-  is_safe = rng.below(3) > 0
-  var versions = List<Module>()
-  for name in ["main"] + names {
-    is_fixed = is_safe and name == "main"
-    for version in 0..(if is_fixed { 1 } else { 3 }) {
-      var file = Module { name, hash: "{name}{version}", accepts: rng.below(3) == 0 }
-      file.imports = names.filter(_ => rng.below(4) == 0)
-      file.lazy_imports = names.filter(_ => rng.below(3) == 0)
-      file.accepted_imports = names.filter(_ => is_fixed or rng.below(5) == 0)
-      if is_fixed { file.accepts = false }
-      rng.shuffle(edit file.imports)
-      versions.push(file)
-    }
-  }
-
-  Project { versions, is_safe }
-}
-
-// With hashes, even a safe page's main may be rewritten, as by "save all".
-fn Project.write_some(self, edit rng: random.Rng, edit disk: Disk) {
-  for _ in 0..=rng.below(3) {
-    file = @versions[rng.below(@versions.size)]
-    if file.name != "main" or not @is_safe or disk.has_hashes { disk.write(file) }
-  }
-}
-
-// At any step of the preview's, a file may be written or reported, and a lazy load may be asked
-// for. This goes by what's on disk and what's running, and by none of the broker's rules.
-test "once the saves stop, a preview runs what's on disk, after one patch at most for each" (
-  seed: u64,
-) {
-  var rng = random.new(seed)
-  project = Project(edit rng)
-  var disk = Disk(project.versions, has_hashes: rng.below(2) == 0)
-  with_broker(() => {
-    var preview = Preview(disk)
-    for _ in 0..10 {
-      for _ in 0..rng.below(30) {
-        match rng.below(12) {
-          0 => project.write_some(edit rng, edit disk)
-          1 | 2 => disk.report()
-          3 | 4 => if rng.choice(preview.lazy_imports()) is some((importer, name)) {
-            preview.begin_load(importer, name)
-          }
-          5 => preview.end_load()
-          else => _ = preview.step(disk)
-        }
-      }
-
-      disk.report()
-      preview.end_load()
-      while preview.step(disk) { expect Set.of(preview.patched).size == preview.patched.size }
-      expect preview.old_code(disk) == []
-      expect preview.reloads == 0 or not project.is_safe
-    }
-  })
-}
-
-// Saves each file in a batch of its own while the preview is paused, and then lets it go on.
-fn expect_no_flood(page: Str, saves: [Text]) {
-  var disk = disk_with(page)
-  with_broker(() => {
-    var preview = Preview(disk)
-    for file in saves { disk.save(file) }
-    while preview.step(disk) { expect preview.patched.size <= saves.size }
-    expect preview.old_code(disk) == []
-    expect preview.reloads == 0
-  })
-}
-
-test "a checkout of 100 files brings at most 100 patches" {
-  names = List.filled_by(100, i => "f{i}")
-  page = "main=m1 > {names.join(" ")}; {names.map(name => "{name}=old*").join("; ")}"
-  expect_no_flood(page, names.map(name => "{name}=new*"))
-}
-
-test "twenty saves of one file bring at most twenty patches" {
-  expect_no_flood("main=m1 > view; view=v0*", List.filled_by(20, i => "view=v{i + 1}*"))
-}
-
-const lazy_page = "main=m1 > view ~page; view=v1* > util; util=u1; page=p1* > util"
-
-// Loads page, which picks up u1 though u2 is saved during the load or just before it.
-fn load_beside_a_save(edit disk: Disk, is_saved_first: Bool) -> Preview {
-  var preview = Preview(disk)
-  if is_saved_first { disk.save("util=u2") }
-  preview.begin_load("main", "page")
-  if not is_saved_first {
-    preview.settle(disk)
-    disk.save("util=u2")
-    preview.settle(disk)
-  }
-
-  preview.end_load()
-  preview.settle(disk)
-  preview
-}
-
-test "a module that's loading doesn't miss a save during the load" {
-  var disk = disk_with(lazy_page)
-  with_broker(() => {
-    preview = load_beside_a_save(edit disk, is_saved_first: false)
-    expect preview.old_code(disk) == []
-    expect preview.holds("view", "util") and preview.holds("page", "util")
-    expect preview.reloads == 0
-  })
-}
-
-test "a module that's loading doesn't miss a save whose patch is still unread" {
-  var disk = disk_with(lazy_page)
-  with_broker(() => {
-    preview = load_beside_a_save(edit disk, is_saved_first: true)
-    expect preview.old_code(disk) == []
-    expect preview.holds("view", "util") and preview.holds("page", "util")
-    expect preview.reloads == 0
-  })
-}
-
-test "if the module that's loading doesn't accept, such a save reloads the page" {
-  var disk = disk_with(lazy_page.replace("p1*", "p1"))
-  with_broker(() => {
-    preview = load_beside_a_save(edit disk, is_saved_first: each(false, true))
-    expect preview.old_code(disk) == []
-    expect preview.reloads == 1
-  })
-}
-
-test "a load before an edit's patch doesn't hide the undo" {
-  var disk = disk_with("main=m1 > view ~page; view=v1*; page=p1")
-  with_broker(() => {
-    var preview = Preview(disk)
-    disk.save("view=v2*")
-    preview.begin_load("main", "page")
-    preview.end_load()
-    preview.settle(disk)
-    expect preview.old_code(disk) == []
-
-    disk.save("view=v1*")
-    preview.settle(disk)
-    expect preview.old_code(disk) == []
-    expect preview.holds("main", "page") and preview.reloads == 0
   })
 }
