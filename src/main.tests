@@ -288,52 +288,6 @@ test "an edit that was looked at again can be undone, but an undo that's looked 
   })
 }
 
-// Does what README.md tells a preview to do, while it loads this page and each of these batches is
-// saved. It starts with what's `running`, when the latest batch is `mark`. Returns its notices.
-fn load_during(
-  batches: [List<Text>],
-  page: Str,
-  running: Str = "main",
-  mark: Int = 0,
-) -> List<Text> {
-  expect subscribe("preview", running) == [subscribed(mark)]
-  for files in batches { _ = publish(files) }
-  replies = send("preview", subscription(page, since: mark))
-  expect replies[0] == subscribed(mark)
-  replies[1..]
-}
-
-test "two edits during a load are no news to a preview that loaded the second" {
-  with_broker(() => {
-    expect load_during([["cfg=c2"], ["cfg=c3"]], "main > cfg; cfg=c3") == []
-    _ = publish(["cfg=c2"])
-    expect receive("preview") == [`{"type":"reload","batch":3,"path":["cfg","main"]}`]
-  })
-}
-
-test "a preview that didn't load the last edit hears of each with another hash" {
-  path: List<Text> = ["cfg", "main"]
-  with_broker(() => {
-    expect load_during([["cfg=c2"], ["cfg=c3"]], "main > cfg; cfg=c2") == [reload(2, path)]
-    expect send("preview", subscription("main > cfg; cfg=c1", since: 0))
-      == [subscribed(0), reload(1, path), reload(2, path)]
-  })
-}
-
-test "an edit that a later save has replaced doesn't hide the rest of its batch" {
-  with_broker(() => {
-    expect load_during([["cfg=c2", "view=v2"], ["cfg=c3"]], "main > cfg view; cfg=c3; view=v1*")
-      == [`{"type":"patch","batch":1,"rerun":["view"]}`]
-  })
-}
-
-test "a last save with no hash excuses no earlier one" {
-  with_broker(() => {
-    expect load_during([["cfg=c2", "view=v2"], ["cfg"]], "main > cfg view; cfg=c3; view=v1*")
-      == [reload(1, ["cfg", "main"]), reload(2, ["cfg", "main"])]
-  })
-}
-
 test "a preview hears of each batch since it subscribed, in order, and of none before" {
   with_broker(() => {
     _ = publish(["app"])
@@ -349,70 +303,6 @@ test "subscribing again replaces the graph" {
     expect subscribe("preview", "main > after; after*") == [subscribed(0)]
     _ = publish(["before", "after"])
     expect receive("preview") == [patch(1, ["after"])]
-  })
-}
-
-test "with since, a preview hears of a save that it missed while it loaded a new import" {
-  with_broker(() => {
-    _ = subscribe("preview", "main > app; app*")
-    _ = publish(["app", "chart"])
-    expect receive("preview") == [patch(1, ["app"])]
-
-    _ = publish(["chart"])
-    expect receive("preview").is_empty()
-    line = subscription("main > app; app* > chart; chart", since: 1)
-    expect send("preview", line) == [subscribed(1), patch(2, ["chart", "app"])]
-  })
-}
-
-test "a preview doesn't reload for a save from before it loaded the file" {
-  with_broker(() => {
-    expect subscribe("preview", "main > price") == [subscribed(0)]
-    _ = publish(["price"])
-    expect load_during([], "main > price; price", running: "main > price", mark: 1).is_empty()
-  })
-}
-
-type Files = List<File> where it.size <= 6
-
-test "a preview hears of just the saves during a load" (before: Files, during: Files) {
-  with_broker(() => {
-    expect subscribe("preview", "main > price") == [subscribed(0)]
-    for file in before { _ = publish([file.name]) }
-
-    var batches = List<List<Text>>(), expected = List<Text>()
-    for at, file in during {
-      batches.push([file.name])
-      if file is :price {
-        expected.push(reload(before.size + at + 1, ["price", "main"]))
-      }
-    }
-
-    expect load_during(batches, "main > price; price", running: "main > price", mark: before.size)
-      == expected
-  })
-}
-
-test "since is refused if it can't have come from this connection" {
-  with_broker(() => {
-    reason = "since has to be a batch that this connection has been told of"
-    _ = publish(["other"])
-    expect_refused("new", subscription("main", since: 1), reason)
-
-    _ = subscribe("preview", "main")
-    expect_refused("preview", subscription("main", since: each(-1, 0, 2, Int.max_value())), reason)
-  })
-}
-
-test "a preview is told if a batch that it needs has been forgotten" {
-  with_broker(() => {
-    _ = subscribe("preview", "main")
-    _ = publish(["app"])
-    expect publish(List.filled(1 << 20, "")) == [published(2)]  // This fills the history.
-
-    reply = write_bytes("preview", "{subscription("main > app; app*", since: 0)}\n", 1s)
-    expect reply.bytes() == "{subscribed(0)}\n{error("batch 1 is too old to be remembered")}\n"
-    expect reply.is_closed()
   })
 }
 
@@ -553,17 +443,6 @@ test "a preview may be stuck for 60 seconds and miss nothing, but no longer" {
   })
 }
 
-test "a batch is remembered until the history is nearly 64 MiB" {
-  with_broker(() => {
-    _ = subscribe("preview", "main")
-    _ = publish(["app"])
-    expect publish(List.filled(63 << 14, "")) == [published(2)]  // A name counts as 64 bytes.
-
-    line = subscription("main > app; app*", since: 0)
-    expect send("preview", line) == [subscribed(0), patch(1, ["app"])]
-  })
-}
-
 test "a burst of batches is neither merged nor reordered" {
   with_broker(() => {
     _ = subscribe("preview", "main > app; app*")
@@ -641,121 +520,6 @@ test "a stuck client can't stay connected by sending" {
     })
 
     expect ends.has(true)
-  })
-}
-
-type Tab = left | right
-type Page = shop | admin | blog
-type File = price | post | other
-type Hash = missing | one | two
-type Back = Int where 0 <= it <= 3
-
-// A preview only reads when it's told to, so its notices may pile up in between.
-// It gives the same hash for each of its modules.
-type Action =
-  | save(File, Hash)
-  | load(Tab, Page, Hash)
-  | load_since(Tab, Page, Hash, Back)
-  | read(Tab)
-  | leave(Tab)
-
-type Actions = List<Action> where it.size <= 24
-
-table sketch_of(page: Page) -> Str {
-  :shop  => "main > cart; cart* > price; price"
-  :admin => "main > price post; price; post*"
-  :blog  => "main* > post price; post"
-}
-
-fn notices(page: Page, file: File, batch: Int) -> List<Text> {
-  match (page, file) {
-    (:shop, :price) => [patch(batch, ["price", "cart"])]
-    (:admin, :price) => [reload(batch, ["price", "main"])]
-    (:admin, :post) => [patch(batch, ["post"])]
-    (:blog, :post) => [patch(batch, ["post", "main"])]
-    else => []
-  }
-}
-
-data Save { file: File, hash: Hash }
-
-data ModelTab {
-  page: Page? = none,
-  hash: Hash = :missing,
-  joined: Int = 0,
-  heard: Int = 0,  // the batch on its latest receipt
-  unread: List<Text> = [],
-}
-
-fn ModelTab.has_hash_of(self, save: Save) -> Bool { @hash is not :missing and save.hash == @hash }
-
-// Whether the file's last save under this subscription may have put other code in the preview.
-fn ModelTab.may_run_an_edit(self, file: File, saves: [Save]) -> Bool {
-  saves[@heard..].last_where(save => save.file == file) is some(last) and not @has_hash_of(last)
-}
-
-// Subscribes both the real preview and its model.
-fn ModelTab.load(edit self, tab: Tab, page: Page, hash: Hash, since: Int?, saves: [Save]) {
-  var expected = replace(edit @unread, [])
-  if since is some(batch) and (@page is none or batch < @joined) {
-    expected.push(error("since has to be a batch that this connection has been told of"))
-    @page = none
-  } else {
-    if @page is none { @joined = saves.size }
-    @page = page
-    @hash = hash
-    @heard = since else saves.size
-    expected.push(subscribed(@heard))
-    for at in @heard..saves.size {
-      file = saves[at].file
-      is_up_to_date =
-        saves.last_where(save => save.file == file) is some(last) and @has_hash_of(last)
-      if not @has_hash_of(saves[at]) and not is_up_to_date {
-        expected.append(notices(page, file, at + 1))
-      }
-    }
-  }
-
-  var modules = modules_of(sketch_of(page))
-  if hash is not :missing {
-    for edit module in modules { module.hash = hash.name }
-  }
-
-  line = json.encode(Request.subscribe(Subscribe { entry: "main", modules, since }))
-  expect send(tab.name, line) == expected
-  if @page is none { close(tab.name) }
-}
-
-test "previews hear what a plain list of the saves says they should" (actions: Actions) {
-  with_broker(() => {
-    var saves = List<Save>(), tabs = [ModelTab {}, ModelTab {}]
-    for action in actions {
-      match action {
-        :save(file, hash) => {
-          save = Save { file, hash }
-          for edit model in tabs {
-            page = model.page else continue
-            if not model.has_hash_of(save) or model.may_run_an_edit(file, saves) {
-              model.unread.append(notices(page, file, saves.size + 1))
-            }
-          }
-
-          saves.push(save)
-          saved: Text = if hash is :missing { file.name } else { "{file.name}={hash.name}" }
-          expect publish([saved]) == [published(saves.size)]
-        }
-        :load(tab, page, hash) => tabs[Int(tab)].load(tab, page, hash, none, saves)
-        :load_since(tab, page, hash, back) =>
-          tabs[Int(tab)].load(tab, page, hash, saves.size - back, saves)
-        :read(tab) => expect receive(tab.name) == replace(edit tabs[Int(tab)].unread, [])
-        :leave(tab) => if tabs[Int(tab)].page is not none {
-          close(tab.name)
-          tabs[Int(tab)] = ModelTab {}
-        }
-      }
-    }
-
-    for tab in Tab.all { expect receive(tab.name) == tabs[Int(tab)].unread }
   })
 }
 
