@@ -110,3 +110,15 @@ test "a burst of batches is neither merged nor reordered" {
     })
   })
 }
+
+test "a circle is broken at its lazy import, and what's left of it at an accepting module" {
+  with_broker(() => {
+    _ = subscribe(
+      "preview",
+      "main* > router; router > ~page; page > a; a > b view; b > a router; view* > a",
+    )
+    _ = publish(["router"])
+    expect receive("preview")
+      == [`{"type":"patch","batch":1,"rerun":["router","b","a","view","page","main"]}`]
+  })
+}

@@ -1,8 +1,8 @@
 // The wire format: which lines are refused and why, and how each member is read and written.
 import server/scenarios { write_bytes }
 import ./client {
-  error, expect_refused, patch, publish, published, receive, reload, send, subscribe, subscribed,
-  subscription, with_broker,
+  error, exchange, expect_refused, patch, publish, published, receive, reload, send, subscribe,
+  subscribed, subscription, with_broker,
 }
 import ./sketch { modules_of }
 
@@ -49,6 +49,47 @@ test "a subscription that contradicts itself is refused" {
       `{"type":"subscribe","entry":"main","other_entries":["ghost"],"modules":[{"name":"main"}]}`,
       "the entry point ghost isn't among the modules",
     )
+  })
+}
+
+test "a refusal names a repeated module first, and else the first entry point that's missing" {
+  with_broker(() => {
+    start = `{"type":"subscribe","entry":"main","other_entries":["chat","ads"],"modules":`
+    expect_refused(
+      "a",
+      start + `[{"name":"main"}]}`,
+      "the entry point chat isn't among the modules",
+    )
+    expect_refused(
+      "b",
+      start + `[{"name":"main"},{"name":"main"}]}`,
+      "the module main is listed twice",
+    )
+  })
+}
+
+test "names are compared exactly, however their line is spelled" {
+  with_broker(() => {
+    _ = subscribe("preview", "main > app; app*")
+    expect publish(["App", "./app", "app "]) == [published(1)]
+    expect receive("preview").is_empty()
+
+    expect exchange("watcher", `{"changed":["\u0061pp"],"type":"publish"}` + "\r\n")
+      == [published(2)]
+    expect receive("preview") == [patch(2, ["app"])]
+  })
+}
+
+test "a batch with a name that isn't Unicode is refused whole" {
+  with_broker(() => {
+    _ = subscribe("preview", "main > app; app*")
+    expect_refused(
+      "other",
+      `{"type":"publish","changed":["app","\ud800"]}`,
+      `"changed[1]": has half of a surrogate pair`,
+    )
+    expect receive("preview").is_empty()
+    expect publish([]) == [published(1)]
   })
 }
 

@@ -96,6 +96,18 @@ test "a last save with no hash excuses no earlier one" {
   })
 }
 
+test "one file's last save excuses it, while another's edit is heard and then undone" {
+  handed = `,"rerun":["reducer"],"handovers":[{"to":"store","modules":["reducer"]}]}`
+  with_broker(() => {
+    page = "main > store cfg; store > +reducer; reducer=r2; cfg=c3"
+    expect load_during([["reducer=r2", "cfg=c2"], ["cfg=c3"], ["reducer=r3"]], page)
+      == [`{"type":"patch","batch":3` + handed]
+
+    for _ in 0..2 { _ = publish(["reducer=r2", "cfg=c3"]) }
+    expect receive("preview") == [`{"type":"patch","batch":4` + handed]
+  })
+}
+
 test "since is refused if it can't have come from this connection" {
   with_broker(() => {
     reason = "since has to be a batch that this connection has been told of"
