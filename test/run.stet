@@ -178,8 +178,15 @@ fn short_names(count: Size) -> List<Text> {
   )
 }
 
-// Two graphs of the most modules come nearest to a connection's limit on memory.
-fn check_most_modules(port: net.Port, count: Size, imports: Size) {
+// Two graphs of the most modules come nearest to a connection's limit on memory. Each of these
+// pages nearly fills a line.
+fn check_most_modules(port: net.Port) {
+  reload_twice(port, count: 555_000, imports: 0)
+  reload_twice(port, count: 1 << 19, imports: 174_000)
+}
+
+// The page has this many modules beside its entry point, which imports itself `imports` times.
+fn reload_twice(port: net.Port, count: Size, imports: Size) {
   var watcher = Client(port), preview = Client(port)
   main_module = Module { name: "", imports: List.filled(imports, "") }
   modules = [main_module] + short_names(count).map(name => Module { name })
@@ -191,23 +198,36 @@ fn check_most_modules(port: net.Port, count: Size, imports: Size) {
 
 fn hashed_alike(names: [Text], hash: Str) -> Map<Text, Text> { Map.of(names, name => (name, hash)) }
 
-// The most hashes that fit in a subscription, and in a batch. The preview is its own watcher, so
-// one connection holds both.
+// The most hashes that fit in a batch, and a page with as many of those files as fit in a
+// subscription. `edited` has a new hash for the page's `last` module, and is otherwise `hashes`.
+data HashedProject {
+  files: List<Text>,
+  page: List<Module>,
+  last: Text,
+  hashes: Map<Text, Text>,
+  edited: Map<Text, Text>,
+}
+
+fn HashedProject.new() -> HashedProject {
+  files = short_names(555_000)
+  page = files[..335_000].map(name => Module { name, hash: "" })
+  last = page[page.size - 1].name
+  hashes = hashed_alike(files, "")
+  var edited = copy hashes
+  edited[last] = "edited"
+  HashedProject { files, page, last, hashes, edited }
+}
+
+// The preview is its own watcher, so one connection holds both the subscription and the batch.
 fn check_most_hashes(port: net.Port) {
   var preview = Client(port)
-  names = short_names(555_000)
-  loaded = names[..335_000]
-  hashes = hashed_alike(names, "")
-  last = loaded[loaded.size - 1]
+  HashedProject { files, page, last, hashes, edited } = HashedProject()
   for _ in 0..2 {
-    preview.subscribe(loaded.map(name => Module { name, hash: "" }))
-    _ = preview.publish(names, hashes)
-
-    var edited = copy hashes
-    edited[last] = "edited"
-    preview.expect_line(reload(preview.publish(names, edited), [last]))
-    preview.expect_line(reload(preview.publish(names, hashes), [last]))
-    _ = preview.publish(names, hashes)
+    preview.subscribe(page)
+    _ = preview.publish(files, hashes)
+    preview.expect_line(reload(preview.publish(files, edited), [last]))
+    preview.expect_line(reload(preview.publish(files, hashes), [last]))
+    _ = preview.publish(files, hashes)
     preview.expect_line(reload(preview.publish([last], hashed_alike(numbers(700_000), "")), [last]))
   }
 }
@@ -215,17 +235,13 @@ fn check_most_hashes(port: net.Port) {
 // The largest subscription looks again at the largest batch, which edits just one of its files.
 fn check_largest_backlog(port: net.Port) {
   var preview = Client(port)
-  names = short_names(555_000)
-  loaded = names[..335_000]
-  last = loaded[loaded.size - 1]
+  project = HashedProject()
   preview.subscribe([Module { name: "main" }])
   since = preview.publish([])
-  var edited = hashed_alike(names, "")
-  edited[last] = "edited"
-  batch = preview.publish(names, edited)
+  batch = preview.publish(project.files, project.edited)
 
-  preview.subscribe(loaded.map(name => Module { name, hash: "" }), since: since)
-  preview.expect_line(reload(batch, [last]))
+  preview.subscribe(project.page, since: since)
+  preview.expect_line(reload(batch, [project.last]))
 }
 
 // A long hash mustn't be copied or compared each time that its file is named.
@@ -261,8 +277,18 @@ fn check_longest_handover(port: net.Port) {
   preview.expect_line(patch(watcher.publish(names), names, [Handover { to, modules: names }]))
 }
 
+// Each of these pages nearly fills a line.
+fn check_most_handovers(port: net.Port) {
+  hand_over_twice(port, receivers: 140_000, letters: "a")
+  hand_over_twice(
+    port,
+    receivers: 17_900,
+    letters: "abcdefghijklmnopqrstuvwxyzABCDEFGHIJKLMNOPQRSTUVWXYZ",
+  )
+}
+
 // Each receiver accepts the same imports, whose names are single letters.
-fn check_most_handovers(port: net.Port, receivers: Size, letters: Str) {
+fn hand_over_twice(port: net.Port, receivers: Size, letters: Str) {
   var watcher = Client(port), preview = Client(port)
   imports = letters.char_list().map(letter => "{letter}")
   names = numbers(receivers)
@@ -307,49 +333,64 @@ fn check_hasty_watcher(port: net.Port) {
   var preview = Client(port)
   preview.subscribe([Module { name: "main", accepts: true }])
   latest = preview.publish([])
-  save = json.object().put("type", "publish").put("changed", ["main"] + numbers(500)).finish()
+  save = publication(["main"] + numbers(500))
   Client(port).send(List.filled(10, save).join("\n"))
   for batch in latest + 1..=latest + 10 { preview.expect_line(patch(batch, ["main"])) }
 }
 
 // A watcher says nothing until the first save, and mustn't lose its place to a newcomer for that.
+// This much memory has room for four connections.
 fn check_full_broker(port: net.Port) {
-  var watcher = Client(port), previews = List<Client>()
-  _ = tasks.sleep(6s)  // By default, a full listener evicts a client that's been silent for 5 s.
-  for _ in 0..3 {
-    var preview = Client(port)
-    preview.subscribe([Module { name: "main", accepts: true }])
-    previews.push(preview)
-  }
+  with_broker(port, memory: "64M", () => {
+    var watcher = Client(port), previews = List<Client>()
+    _ = tasks.sleep(6s)  // By default, a full listener evicts a client that's been silent for 5 s.
+    for _ in 0..3 {
+      var preview = Client(port)
+      preview.subscribe([Module { name: "main", accepts: true }])
+      previews.push(preview)
+    }
 
-  var newcomer = Client(port)
-  newcomer.send(`{"type":"publish","changed":[]}`)
-  newcomer.expect_line(`{"type":"error","reason":"the broker is full"}`)
-  batch = watcher.publish(["main"])
-  for edit preview in previews { preview.expect_line(patch(batch, ["main"])) }
+    var newcomer = Client(port)
+    newcomer.send(`{"type":"publish","changed":[]}`)
+    newcomer.expect_line(`{"type":"error","reason":"the broker is full"}`)
+    batch = watcher.publish(["main"])
+    for edit preview in previews { preview.expect_line(patch(batch, ["main"])) }
+  })
 }
 
 // Each has the size of a usual path.
 fn paths(count: Size) -> List<Text> { numbers(count).map(name => name.pad_start(58)) }
 
-// A compiler writes every file each time, though only the first has been edited.
-fn check_steady_saves(port: net.Port, previews: Size, files: Size, saves: Size) {
-  names = paths(files)
-  hash = "0".repeat(64)
-  page = [Module { name: "main", imports: names }]
-    + names.map(name => Module { name, accepts: true, hash })
-  var watcher = Client(port), clients = List<Client>(), hashes = hashed_alike(names, hash)
-  for _ in 0..previews {
-    var preview = Client(port)
-    preview.subscribe(page)
-    clients.push(preview)
-  }
+// These saves are far more than the memory holds.
+fn check_steady_saves(port: net.Port) {
+  save_all_repeatedly(port, previews: 1, files: 500, saves: 1500)
+}
 
-  for batch in 1..=saves {
-    hashes[names[0]] = batch.zero_pad(64)
-    if watcher.publish(names, hashes) != batch { panic("save {batch} got another number") }
-    for edit preview in clients { preview.expect_line(patch(batch, [names[0]])) }
-  }
+// These previews leave little room for anything else.
+fn check_large_previews(port: net.Port) {
+  save_all_repeatedly(port, previews: 3, files: 10_000, saves: 20)
+}
+
+// A compiler writes every file each time, though only the first has been edited.
+fn save_all_repeatedly(port: net.Port, previews: Size, files: Size, saves: Size) {
+  with_broker(port, memory: "64M", () => {
+    names = paths(files)
+    hash = "0".repeat(64)
+    page = [Module { name: "main", imports: names }]
+      + names.map(name => Module { name, accepts: true, hash })
+    var watcher = Client(port), clients = List<Client>(), hashes = hashed_alike(names, hash)
+    for _ in 0..previews {
+      var preview = Client(port)
+      preview.subscribe(page)
+      clients.push(preview)
+    }
+
+    for batch in 1..=saves {
+      hashes[names[0]] = batch.zero_pad(64)
+      if watcher.publish(names, hashes) != batch { panic("save {batch} got another number") }
+      for edit preview in clients { preview.expect_line(patch(batch, [names[0]])) }
+    }
+  })
 }
 
 fn hashed_publication(names: List<Text>, hash: Str) -> Text {
@@ -357,7 +398,7 @@ fn hashed_publication(names: List<Text>, hash: Str) -> Text {
 }
 
 // Sends a save this many times, in bursts, and expects a receipt for each.
-fn Client.repeat(edit self, save: Str, count: Size) {
+fn Client.publish_repeatedly(edit self, save: Str, count: Size) {
   for sent in 0..count by 500 {
     burst = min(500, count - sent)
     @send(List.filled(burst, save).join("\n"))
@@ -368,9 +409,15 @@ fn Client.repeat(edit self, save: Str, count: Size) {
   }
 }
 
-// A save that fits in memory is taken whatever batches came before it. Each large one needs about
-// half of the memory, and the small ones are repeated until they're more than the history holds.
-fn check_any_history(port: net.Port, mebibytes: Size) {
+// A save that fits in memory is taken whatever batches came before it.
+fn check_any_history(port: net.Port) {
+  with_broker(port, memory: "32M", () => save_after_each_history(port, mebibytes: 32))
+  with_broker(port, memory: "64M", () => save_after_each_history(port, mebibytes: 64))
+}
+
+// Each large save needs about half of the memory, and the small ones are repeated until they're
+// more than the history holds.
+fn save_after_each_history(port: net.Port, mebibytes: Size) {
   large: List<Text> = [
     publication(List.filled(8_000 * mebibytes, "")),
     hashed_publication(short_names(2_000 * mebibytes), ""),
@@ -387,8 +434,8 @@ fn check_any_history(port: net.Port, mebibytes: Size) {
   var watcher = Client(port)
   for (earlier, count) in large.map(save => (save, Size(1))) + small {
     for save in large {
-      watcher.repeat(earlier, count)
-      watcher.repeat(save, 1)
+      watcher.publish_repeatedly(earlier, count)
+      watcher.publish_repeatedly(save, 1)
     }
   }
 
@@ -399,67 +446,53 @@ fn check_any_history(port: net.Port, mebibytes: Size) {
 
 // Batches are forgotten to make room for a save, but not for another preview's hashes.
 fn check_neighbor_with_long_hash(port: net.Port) {
-  var preview = Client(port), neighbor = Client(port)
-  preview.subscribe([Module { name: "main" }])
-  batch = preview.publish(["app"])
+  with_broker(port, memory: "64M", () => {
+    var preview = Client(port), neighbor = Client(port)
+    preview.subscribe([Module { name: "main" }])
+    batch = preview.publish(["app"])
 
-  // This nearly fills the history.
-  preview.repeat(hashed_publication(paths(500), "0".repeat(64)), 40)
-  neighbor.subscribe([Module { name: "main", hash: "x".repeat(max_line_size - 200) }])
-  preview.subscribe([Module { name: "app", accepts: true }], since: batch - 1)
-  preview.expect_line(patch(batch, ["app"]))
-}
-
-fn memory_limit(value: Setting) -> List<exec.EnvVar> {
-  [exec.EnvVar { name: "STET_MEMORY", value }]
+    // This nearly fills the history.
+    preview.publish_repeatedly(hashed_publication(paths(500), "0".repeat(64)), 40)
+    neighbor.subscribe([Module { name: "main", hash: "x".repeat(max_line_size - 200) }])
+    preview.subscribe([Module { name: "app", accepts: true }], since: batch - 1)
+    preview.expect_line(patch(batch, ["app"]))
+  })
 }
 
 fn main() {
   port = settings.port("PORT") else panic("PORT isn't set")
-  with_broker(port, [], () => {
+  with_broker(port, memory: none, () => {
     check_many_previews(port)
     check_deepest_graph(port)
     check_deepest_lazy_graph(port)
     check_both_lists(port)
     check_most_entries(port)
     check_longest_lists(port)
-
-    // This nearly fills a line, and so does the next.
-    check_most_modules(port, 555_000, imports: 0)
-    check_most_modules(port, 1 << 19, imports: 174_000)
+    check_most_modules(port)
     check_most_hashes(port)
     check_largest_backlog(port)
     check_longest_hash(port)
     check_long_name(port)
     check_longest_handover(port)
-    check_most_handovers(port, 140_000, "a")  // This nearly fills a line, and so does the next.
-    check_most_handovers(port, 17_900, "abcdefghijklmnopqrstuvwxyzABCDEFGHIJKLMNOPQRSTUVWXYZ")
+    check_most_handovers(port)
     check_deepest_accepted_graph(port)
     check_longest_accepted_lists(port)
     check_line_limit(port)
     check_hasty_watcher(port)
   })
 
-  // This leaves room for four connections.
-  with_broker(port, memory_limit("64M"), () => check_full_broker(port))
-  with_broker(
-    port,
-    memory_limit("64M"),
-    () => check_steady_saves(port, previews: 1, files: 500, saves: 1500),
-  )
-  with_broker(port, memory_limit("32M"), () => check_any_history(port, mebibytes: 32))
-  with_broker(port, memory_limit("64M"), () => check_any_history(port, mebibytes: 64))
-  with_broker(port, memory_limit("64M"), () => check_neighbor_with_long_hash(port))
-
-  // These previews leave little room for anything else.
-  with_broker(
-    port,
-    memory_limit("64M"),
-    () => check_steady_saves(port, previews: 3, files: 10_000, saves: 20),
-  )
+  check_full_broker(port)
+  check_steady_saves(port)
+  check_any_history(port)
+  check_neighbor_with_long_hash(port)
+  check_large_previews(port)
 }
 
-fn with_broker<E>(port: net.Port, variables: List<exec.EnvVar>, checks: fn() fails E) {
+// Runs the checks against a new broker, with this memory limit or else the machine's.
+fn with_broker<E>(port: net.Port, memory: Setting?, checks: fn() fails E) {
+  var variables = List<exec.EnvVar>()
+  if memory is some(value) { variables.push(exec.EnvVar { name: "STET_MEMORY", value }) }
+
   program = Env.get("PROGRAM") else panic("PROGRAM isn't set")
   command = exec.any_program(program, ["--port", "{port}"])
   start = exec.Start { output: :pipe, error: :inherit, settings: variables }
