@@ -120,7 +120,7 @@ test "each save that arrives is published once, whatever becomes of its sender" 
   tail = each(Tail.all)
 
   // When a client leaves, this network discards what the broker hasn't read, so then it all has to
-  // fit in one read. test/run.stet sends more than that over a real socket.
+  // fit in one read. test/sockets.stet sends more than that over a real socket.
   large = if ending is :leaves { 200 } else { 5000 }
   with_broker(() => {
     _ = subscribe("sender", long_page)
