@@ -60,6 +60,13 @@ pub fn Client.receive(edit self) -> Text {
   line
 }
 
+// Sends this with no newline and closes the sending side. Expects the broker to hang up in silence.
+pub fn Client.break_off_after(self, text: Str) {
+  @socket.add(text.bytes)
+  Net.shutdown(@socket)
+  if tasks.limit_waits(60s, () => @socket.next()) is not none { panic("the broker replied") }
+}
+
 pub fn Client.expect_line(edit self, expected: Str) {
   line = @receive()
   if line != expected {

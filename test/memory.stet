@@ -15,6 +15,7 @@ fn main() {
   check_large_previews(port)
   check_any_history(port)
   check_neighbor_with_long_hash(port)
+  check_history_size(port)
 }
 
 // Each has the size of a usual path.
@@ -23,6 +24,9 @@ fn paths(count: Size) -> List<Text> { numbers(count).map(name => name.pad_start(
 fn hashed_publication(names: List<Text>, hash: Str) -> Text {
   publication(names, hashed_alike(names, hash))
 }
+
+// A compiler has written 500 files, and each has a hash as long as SHA-256's.
+fn usual_save() -> Text { hashed_publication(paths(500), "0".repeat(64)) }
 
 // A watcher says nothing until the first save, and mustn't lose its place to a newcomer for that.
 // This much memory has room for four connections.
@@ -95,7 +99,7 @@ fn save_after_each_history(port: net.Port, mebibytes: Size) {
   small: List<(Text, Size)> = [
     (publication([]), 2_200 * mebibytes),
     (hashed_publication(["a"], "1"), 600 * mebibytes),
-    (hashed_publication(paths(500), "0".repeat(64)), mebibytes),
+    (usual_save(), mebibytes),
   ]
 
   var watcher = Client(port)
@@ -119,9 +123,34 @@ fn check_neighbor_with_long_hash(port: net.Port) {
     batch = preview.publish(["app"])
 
     // This nearly fills the history.
-    preview.publish_repeatedly(hashed_publication(paths(500), "0".repeat(64)), 40)
+    preview.publish_repeatedly(usual_save(), 40)
     neighbor.subscribe([Module { name: "main", hash: "x".repeat(max_line_size - 200) }])
     preview.subscribe([Module { name: "app", accepts: true }], since: batch - 1)
     preview.expect_line(patch(batch, ["app"]))
   })
+}
+
+// The history gets an eighth of the memory, which at 512M is the most that it ever gets.
+fn check_history_size(port: net.Port) {
+  remembered = patch(1, ["app"])
+  forgotten = `{"type":"error","reason":"batch 1 is too old to be remembered"}`
+  with_broker(port, memory: "64M", () => look_back(port, saves: 40, remembered))
+  with_broker(port, memory: "64M", () => look_back(port, saves: 50, forgotten))
+  with_broker(port, memory: "512M", () => look_back(port, saves: 350, remembered))
+  with_broker(port, memory: "512M", () => look_back(port, saves: 370, forgotten))
+}
+
+// A preview asks for batch 1 again, after this many usual saves.
+fn look_back(port: net.Port, saves: Size, expected: Str) {
+  var watcher = Client(port), preview = Client(port)
+  preview.subscribe([Module { name: "main" }])
+  _ = watcher.publish(["app"])
+  save = usual_save()
+  for _ in 0..saves { watcher.publish_repeatedly(save, 1) }
+
+  preview.subscribe(
+    [Module { name: "main", imports: ["app"] }, Module { name: "app", accepts: true }],
+    since: 0,
+  )
+  preview.expect_line(expected)
 }

@@ -8,6 +8,7 @@ fn main() {
   with_broker(port, memory: none, () => {
     check_many_previews(port)
     check_hasty_watcher(port)
+    check_missing_newline(port)
   })
 }
 
@@ -37,4 +38,16 @@ fn check_hasty_watcher(port: net.Port) {
   save = publication(["main"] + numbers(500))
   Client(port).send(List.filled(10, save).join("\n"))
   for batch in latest + 1..=latest + 10 { preview.expect_line(patch(batch, ["main"])) }
+}
+
+// A line with no newline isn't a request, even if it's the last.
+fn check_missing_newline(port: net.Port) {
+  var preview = Client(port)
+  preview.subscribe([
+    Module { name: "main", imports: ["app"] },
+    Module { name: "app", accepts: true },
+  ])
+  latest = preview.publish([])
+  Client(port).break_off_after(publication(["app"]))
+  if preview.publish([]) != latest + 1 { panic("an unfinished line was published") }
 }
