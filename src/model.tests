@@ -156,11 +156,11 @@ fn names_in(bits: Int) -> List<Text> {
 
 test "every page of three modules gets the right plan for every batch" {
   for edges in 0..512 {
-    for acceptors in 0..8 {
+    for self_accepting in 0..8 {
       modules = List.filled_by(3, index => Module {
         name: "m{index}",
         imports: names_in(edges >> (3 * index)),
-        accepts: names_in(acceptors).has("m{index}"),
+        accepts: names_in(self_accepting).has("m{index}"),
       })
 
       for changed in 0..8 { World { modules, changed: names_in(changed) }.check() }
@@ -168,19 +168,28 @@ test "every page of three modules gets the right plan for every batch" {
   }
 }
 
-// Here no module imports itself.
-test "so does every such page with lazy imports, or with several entry points" {
-  entries: List<Text> = each(["m0"], ["m0", "m1"], ["m0", "m2", "m1"])
-  for kinds in 0..729 {
-    var modules = List.filled_by(3, index => Module { name: "m{index}" }), digits = kinds
+type Link = absent | ordinary | lazy | accepted
+
+// Checks every page of three modules in which each has one of these links to each of the others.
+fn check_small_pages(links: [Link; 3], entries: List<Text>) {
+  for choices in 0..729 {
+    var modules = List.filled_by(3, index => Module { name: "m{index}" }), digits = choices
     for (from, to) in [(0, 1), (0, 2), (1, 0), (1, 2), (2, 0), (2, 1)] {
-      if digits % 3 == 1 { modules[from].imports.push("m{to}") }
-      if digits % 3 == 2 { modules[from].lazy_imports.push("m{to}") }
+      match links[digits % 3] {
+        :absent => {}
+        :ordinary => modules[from].imports.push("m{to}")
+        :lazy => modules[from].lazy_imports.push("m{to}")
+        :accepted => {
+          modules[from].imports.push("m{to}")
+          modules[from].accepted_imports.push("m{to}")
+        }
+      }
+
       digits /= 3
     }
 
-    for acceptors in 0..8 {
-      for edit module in modules { module.accepts = names_in(acceptors).has(module.name) }
+    for self_accepting in 0..8 {
+      for edit module in modules { module.accepts = names_in(self_accepting).has(module.name) }
       for changed in 0..8 {
         World { modules, changed: names_in(changed), entries }.check()
       }
@@ -188,23 +197,12 @@ test "so does every such page with lazy imports, or with several entry points" {
   }
 }
 
-test "so does every such page with accepted imports" {
-  entries: List<Text> = each(["m0"], ["m0", "m1"])
-  for kinds in 0..729 {
-    var modules = List.filled_by(3, index => Module { name: "m{index}" }), digits = kinds
-    for (from, to) in [(0, 1), (0, 2), (1, 0), (1, 2), (2, 0), (2, 1)] {
-      if digits % 3 > 0 { modules[from].imports.push("m{to}") }
-      if digits % 3 == 2 { modules[from].accepted_imports.push("m{to}") }
-      digits /= 3
-    }
+test "every page of three modules with lazy imports or several entry points gets the right plan" {
+  check_small_pages([:absent, :ordinary, :lazy], each(["m0"], ["m0", "m1"], ["m0", "m2", "m1"]))
+}
 
-    for acceptors in 0..8 {
-      for edit module in modules { module.accepts = names_in(acceptors).has(module.name) }
-      for changed in 0..8 {
-        World { modules, changed: names_in(changed), entries }.check()
-      }
-    }
-  }
+test "every page of three modules with accepted imports gets the right plan" {
+  check_small_pages([:absent, :ordinary, :accepted], each(["m0"], ["m0", "m1"]))
 }
 
 // Checks the page as it is, and then with some of its imports accepted. Each list of those also has
