@@ -13,7 +13,7 @@ pub fn handovers_after(page: ImportGraph, rerun: [Text]) -> List<Handover> {
   claim rules.hands_over_what_is_due(page, rerun, result)
   claim rules.has_receivers_as_loaded(page, result)
 
-  if page.accepted.is_empty() { return [] }
+  if page.accepted_imports.is_empty() { return [] }
 
   stale = Set.of(loaded_among(rerun, page.numbers))
   var handed = Map<Int, List<Text>>()
@@ -69,7 +69,8 @@ fn receivers_of(page: ImportGraph, module: Int, stale: Set<Int>) -> Set<Int> {
   }
 
   if page.modules[module].accepts { return Set() }
-  accepting = page.importers[module].filter(importer => page.accepted.has((importer, module)))
+  accepting =
+    page.importers[module].filter(importer => page.accepted_imports.has((importer, module)))
   prove every other: Int {
     if does_accept(page.modules, other, module) {
       page.importers[module].has(other) and accepting.has(other)

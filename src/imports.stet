@@ -33,19 +33,21 @@ pub type ImportGraph {
   pub readonly modules: List<Module>,
   pub readonly numbers: Map<Text, Int>,
   pub readonly entries: Set<Int>,
-  pub readonly imports: List<List<Int>>,
+  pub readonly ordinary_imports: List<List<Int>>,
   pub readonly lazy_imports: List<List<Int>>,
   pub readonly importers: List<List<Int>>,  // lazy or not
-  pub readonly accepted: Set<(Int, Int)>,   // each accepted import, as (importer, imported)
-  pub readonly under_acceptors: Set<Int>,   // those that accept or are accepted, and all below
-  pub readonly load_positions: List<Int>,   // how many modules ran before each, at page load
+  pub readonly accepted_imports: Set<(Int, Int)>,  // as (importer, imported)
+  pub readonly under_accepted: Set<Int>,  // the modules that `is_accepted` holds of, and all below
+  pub readonly load_positions: List<Int>,  // how many modules ran before each, at page load
 }
   claim is_numbering(@numbers, @modules) and every entry in @entries { 0 <= entry < @modules.size }
-  claim are_imports(@imports, @modules, :ordinary_import) and are_importers(@importers, @modules)
-  claim are_lazy_imports(@lazy_imports, @modules) and are_accepted(@accepted, @modules)
+  claim are_imports(@ordinary_imports, @modules, :ordinary_import)
+    and are_importers(@importers, @modules)
+  claim are_lazy_imports(@lazy_imports, @modules)
+    and are_accepted_imports(@accepted_imports, @modules)
   claim @load_positions.size == @modules.size
-  claim covers_acceptors(@under_acceptors, @modules)
-  claim descends_from_acceptors(@under_acceptors.keys(), @modules)
+  claim covers_accepted(@under_accepted, @modules)
+  claim descends_from_accepted(@under_accepted.keys(), @modules)
 
 // Each module's name leads to its position, and no other name leads anywhere.
 pub spec fn is_numbering(numbers: Map<Text, Int>, modules: [Module]) -> Bool {
@@ -75,8 +77,8 @@ pub spec fn are_imports(imports: [List<Int>], modules: [Module], via: Via) -> Bo
   }
 }
 
-pub spec fn are_lazy_imports(imports: [List<Int>], modules: [Module]) -> Bool {
-  imports.size == modules.size and every importer, list in imports {
+pub spec fn are_lazy_imports(lazy_imports: [List<Int>], modules: [Module]) -> Bool {
+  lazy_imports.size == modules.size and every importer, list in lazy_imports {
     every imported: Int {
       list.has(imported)
         == (does_import(modules, importer, imported, :any_import)
@@ -93,10 +95,10 @@ pub spec fn are_importers(importers: [List<Int>], modules: [Module]) -> Bool {
   }
 }
 
-pub spec fn are_accepted(accepted: Set<(Int, Int)>, modules: [Module]) -> Bool {
+pub spec fn are_accepted_imports(pairs: Set<(Int, Int)>, modules: [Module]) -> Bool {
   every importer: Int {
     every imported: Int {
-      accepted.has((importer, imported)) == does_accept(modules, importer, imported)
+      pairs.has((importer, imported)) == does_accept(modules, importer, imported)
     }
   }
 }
@@ -109,7 +111,7 @@ pub spec fn is_accepted(modules: [Module], number: Int) -> Bool {
 }
 
 // The set has every accepted module, and every import of a module that it has.
-pub spec fn covers_acceptors(set: Set<Int>, modules: [Module]) -> Bool {
+pub spec fn covers_accepted(set: Set<Int>, modules: [Module]) -> Bool {
   (every number in 0..modules.size {
     if is_accepted(modules, number) { set.has(number) }
   })
@@ -121,7 +123,7 @@ pub spec fn covers_acceptors(set: Set<Int>, modules: [Module]) -> Bool {
 }
 
 // Each module in the list is accepted, or is imported by an earlier one.
-pub spec fn descends_from_acceptors(list: [Int], modules: [Module]) -> Bool {
+pub spec fn descends_from_accepted(list: [Int], modules: [Module]) -> Bool {
   every at, number in list {
     0 <= number < modules.size
       and (is_accepted(modules, number)
@@ -141,22 +143,23 @@ pub fn ImportGraph.new(entry_names: [Text], take modules: List<Module>) -> Impor
 
   numbers = number_by_name(modules)
   entries = find_entries(entry_names, numbers)
-  imports = modules.map(module => loaded_among(module.imports, numbers))
+  ordinary_imports = modules.map(module => loaded_among(module.imports, numbers))
   lazy_imports = modules.map(module => lazily_loaded(module, numbers))
-  all_imports = List.filled_by(modules.size, number => imports[number] + lazy_imports[number])
+  all_imports =
+    List.filled_by(modules.size, number => ordinary_imports[number] + lazy_imports[number])
   importers = find_importers(all_imports)
-  accepted = find_accepted(modules, numbers, all_imports)
-  under_acceptors = find_under_acceptors(modules, all_imports, accepted)
-  load_positions = find_load_positions(entries.keys(), imports, lazy_imports)
+  accepted_imports = find_accepted_imports(modules, numbers, all_imports)
+  under_accepted = find_under_accepted(modules, all_imports, accepted_imports)
+  load_positions = find_load_positions(entries.keys(), ordinary_imports, lazy_imports)
   ImportGraph {
     modules,
     numbers,
     entries,
-    imports,
+    ordinary_imports,
     lazy_imports,
     importers,
-    accepted,
-    under_acceptors,
+    accepted_imports,
+    under_accepted,
     load_positions,
   }
 }
@@ -220,21 +223,21 @@ fn lazily_loaded(module: Module, numbers: Map<Text, Int>) -> List<Int> {
   loaded_among(module.lazy_imports, numbers).filter(number => not ordinary.has(number))
 }
 
-fn find_importers(imports: [List<Int>]) -> List<List<Int>> {
-  claim result.size == imports.size
+fn find_importers(all_imports: [List<Int>]) -> List<List<Int>> {
+  claim result.size == all_imports.size
   claim every imported, list in result {
     every other: Int {
-      list.has(other) == (0 <= other < imports.size and imports[other].has(imported))
+      list.has(other) == (0 <= other < all_imports.size and all_imports[other].has(imported))
     }
   }
 
-  var importers = List.filled(imports.size, List<Int>())
-  for importer, targets in imports {
+  var importers = List.filled(all_imports.size, List<Int>())
+  for importer, targets in all_imports {
     for at, target in targets {
       invariant every imported, list in importers {
         every other: Int {
           list.has(other)
-            == (0 <= other < importer and imports[other].has(imported)
+            == (0 <= other < importer and all_imports[other].has(imported)
               or other == importer and targets[..at].has(imported))
         }
       }
@@ -246,63 +249,64 @@ fn find_importers(imports: [List<Int>]) -> List<List<Int>> {
   importers
 }
 
-fn find_accepted(
+fn find_accepted_imports(
   modules: [Module],
   numbers: Map<Text, Int>,
-  imports: [List<Int>],
+  all_imports: [List<Int>],
 ) -> Set<(Int, Int)> {
-  proved require is_numbering(numbers, modules) and are_imports(imports, modules, :any_import)
-  claim are_accepted(result, modules)
+  proved require is_numbering(numbers, modules) and are_imports(all_imports, modules, :any_import)
+  claim are_accepted_imports(result, modules)
 
-  var accepted = Set<(Int, Int)>()
+  var accepted_imports = Set<(Int, Int)>()
   for importer, module in modules {
     invariant every from: Int {
       every to: Int {
-        accepted.has((from, to)) == (from < importer and does_accept(modules, from, to))
+        accepted_imports.has((from, to)) == (from < importer and does_accept(modules, from, to))
       }
     }
 
     if module.accepted_imports.is_empty() { continue }
     named = Set.of(loaded_among(module.accepted_imports, numbers))
-    for at, imported in imports[importer] {
+    for at, imported in all_imports[importer] {
       invariant every from: Int {
         every to: Int {
-          accepted.has((from, to))
+          accepted_imports.has((from, to))
             == (does_accept(modules, from, to)
-              and (from < importer or from == importer and imports[importer][..at].has(to)))
+              and (from < importer or from == importer and all_imports[importer][..at].has(to)))
         }
       }
 
-      if named.has(imported) { accepted.add((importer, imported)) }
+      if named.has(imported) { accepted_imports.add((importer, imported)) }
     }
   }
 
-  accepted
+  accepted_imports
 }
 
-fn find_under_acceptors(
+fn find_under_accepted(
   modules: [Module],
-  imports: [List<Int>],
-  accepted: Set<(Int, Int)>,
+  all_imports: [List<Int>],
+  accepted_imports: Set<(Int, Int)>,
 ) -> Set<Int> {
-  proved require are_imports(imports, modules, :any_import) and are_accepted(accepted, modules)
-  claim covers_acceptors(result, modules) and descends_from_acceptors(result.keys(), modules)
+  proved require are_imports(all_imports, modules, :any_import)
+    and are_accepted_imports(accepted_imports, modules)
+  claim covers_accepted(result, modules) and descends_from_accepted(result.keys(), modules)
 
-  var acceptors = List<Int>()
+  var self_accepting = List<Int>()
   for number, module in modules {
     invariant every done in 0..number {
-      if modules[done].accepts { acceptors.has(done) }
+      if modules[done].accepts { self_accepting.has(done) }
     }
 
-    invariant every done in acceptors { 0 <= done < number and modules[done].accepts }
+    invariant every done in self_accepting { 0 <= done < number and modules[done].accepts }
 
-    if module.accepts { acceptors.push(number) }
+    if module.accepts { self_accepting.push(number) }
   }
 
-  starts = acceptors + accepted.keys().map(((_, imported)) => imported)
-  prove every pair in accepted.keys() { does_accept(modules, pair.0, pair.1) }
+  starts = self_accepting + accepted_imports.keys().map(((_, imported)) => imported)
+  prove every pair in accepted_imports.keys() { does_accept(modules, pair.0, pair.1) }
   prove every number in starts { is_accepted(modules, number) }
-  graph.reachable(starts, number => imports[number])
+  graph.reachable(starts, number => all_imports[number])
 }
 
 // A browser follows a module's ordinary imports from top to bottom, and then runs it. It starts
@@ -310,14 +314,17 @@ fn find_under_acceptors(
 // imported modules as they're listed, and then the rest.
 fn find_load_positions(
   entries: [Int],
-  imports: [List<Int>],
+  ordinary_imports: [List<Int>],
   lazy_imports: [List<Int>],
 ) -> List<Int> {
   lazily_imported = lazy_imports.flat_map(targets => targets).sorted()
-  starts = entries + lazily_imported + List.filled_by(imports.size, number => number)
-  var positions = List.filled(imports.size, 0)
+  starts = entries + lazily_imported + List.filled_by(ordinary_imports.size, number => number)
+  var positions = List.filled(ordinary_imports.size, 0)
 
   // allow(slow-guard): the starts are checked once, and the search visits them all anyway.
-  for position, number in Graph.of_lists(imports).postorder(starts) { positions[number] = position }
+  for position, number in Graph.of_lists(ordinary_imports).postorder(starts) {
+    positions[number] = position
+  }
+
   positions
 }

@@ -22,7 +22,7 @@ pub fn rerun_order(page: ImportGraph, stale: [Int]) -> List<Text> {
   modules = stale.sorted_by(module => page.load_positions[module])
   ordinary = imports_among(page, modules, :ordinary_import)
   middle = circles.rank(ordinary)
-  needed = without_acceptors(page, modules, ordinary)
+  needed = without_self_accepting(page, modules, ordinary)
   inner = circles.rank(needed)
 
   // Many patches have no lazy imports, and are spared a third search.
@@ -60,14 +60,18 @@ fn imports_among(page: ImportGraph, modules: [Int], via: Via) -> List<List<Int>>
   }
 
   modules.map(module => {
-    ordinary = page.imports[module].filter_map(imported => nodes.get(imported))
+    ordinary = page.ordinary_imports[module].filter_map(imported => nodes.get(imported))
     if via is :ordinary_import { return ordinary }
     ordinary + page.lazy_imports[module].filter_map(imported => nodes.get(imported))
   })
 }
 
 // Leaves out the edges that lead to an accepting module.
-fn without_acceptors(page: ImportGraph, modules: [Int], edges: [List<Int>]) -> List<List<Int>> {
+fn without_self_accepting(
+  page: ImportGraph,
+  modules: [Int],
+  edges: [List<Int>],
+) -> List<List<Int>> {
   proved require has_edges(page, modules, edges, :ordinary_import, false)
   claim has_edges(page, modules, result, :ordinary_import, true)
 

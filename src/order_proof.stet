@@ -1,14 +1,14 @@
 // Why sorting by the three rankings gives a right order.
 part of order
 
-// The edges are the imports among these modules. With `skips_acceptors`, none leads to one that
-// accepts.
+// The edges are the imports among these modules. With `skips_self_accepting`, none leads to one
+// that accepts.
 spec fn has_edges(
   page: ImportGraph,
   modules: [Int],
   edges: [List<Int>],
   via: Via,
-  skips_acceptors: Bool,
+  skips_self_accepting: Bool,
 ) -> Bool {
   edges.size == modules.size
     and circles.is_graph(edges)
@@ -17,7 +17,7 @@ spec fn has_edges(
       every to in 0..modules.size {
         edges[from].has(to)
           == (does_import(page.modules, modules[from], modules[to], via)
-            and not (skips_acceptors and page.modules[modules[to]].accepts))
+            and not (skips_self_accepting and page.modules[modules[to]].accepts))
       }
     }
 }
@@ -30,9 +30,9 @@ spec fn is_level(
   modules: [Int],
   level: Level,
   via: Via,
-  skips_acceptors: Bool,
+  skips_self_accepting: Bool,
 ) -> Bool {
-  has_edges(page, modules, level.edges, via, skips_acceptors)
+  has_edges(page, modules, level.edges, via, skips_self_accepting)
     and circles.is_ranking(level.edges, level.ranks)
 }
 
@@ -61,11 +61,11 @@ spec fn has_targets(
   page: ImportGraph,
   modules: [Int],
   among: [Text],
-  skips_acceptors: Bool,
+  skips_self_accepting: Bool,
 ) -> Bool {
   every node in 0..modules.size {
     among.has(name_of(page, modules, node))
-      == not (skips_acceptors and rules.accepts(page, name_of(page, modules, node)))
+      == not (skips_self_accepting and rules.accepts(page, name_of(page, modules, node)))
   }
 }
 
@@ -74,10 +74,10 @@ spec fn are_targets(
   page: ImportGraph,
   modules: [Int],
   names: [Text],
-  skips_acceptors: Bool,
+  skips_self_accepting: Bool,
 ) -> Bool {
   every name in names {
-    not (skips_acceptors and rules.accepts(page, name))
+    not (skips_self_accepting and rules.accepts(page, name))
       and any node in 0..modules.size { name == name_of(page, modules, node) }
   }
 }
@@ -106,13 +106,13 @@ proof fn route_is_chain(
   modules: [Int],
   edges: [List<Int>],
   via: Via,
-  skips_acceptors: Bool,
+  skips_self_accepting: Bool,
   among: [Text],
   from: Int,
   to: Int,
 ) {
-  require has_edges(page, modules, edges, via, skips_acceptors),
-    has_targets(page, modules, among, skips_acceptors)
+  require has_edges(page, modules, edges, via, skips_self_accepting),
+    has_targets(page, modules, among, skips_self_accepting)
   require circles.leads_to(edges, from, to), among.has(name_of(page, modules, from))
   claim rules.leads_to(page, among, name_of(page, modules, from), name_of(page, modules, to), via)
 
@@ -132,13 +132,13 @@ proof fn chain_descends(
   modules: [Int],
   level: Level,
   via: Via,
-  skips_acceptors: Bool,
+  skips_self_accepting: Bool,
   among: [Text],
   from: Int,
   to: Int,
 ) {
-  require is_level(page, modules, level, via, skips_acceptors), rules.has_no_repeats(modules)
-  require are_targets(page, modules, among, skips_acceptors)
+  require is_level(page, modules, level, via, skips_self_accepting), rules.has_no_repeats(modules)
+  require are_targets(page, modules, among, skips_self_accepting)
   require 0 <= from < modules.size, 0 <= to < modules.size
   require rules.leads_to(page, among, name_of(page, modules, from), name_of(page, modules, to), via)
   claim level.ranks[to] <= level.ranks[from]
@@ -155,7 +155,17 @@ proof fn chain_descends(
     }
   } by {
     names = chain.names
-    prefix_descends(page, modules, level, via, skips_acceptors, names, from, to, names.size - 1)
+    prefix_descends(
+      page,
+      modules,
+      level,
+      via,
+      skips_self_accepting,
+      names,
+      from,
+      to,
+      names.size - 1,
+    )
   }
 }
 
@@ -164,14 +174,14 @@ proof fn prefix_descends(
   modules: [Int],
   level: Level,
   via: Via,
-  skips_acceptors: Bool,
+  skips_self_accepting: Bool,
   names: [Text],
   from: Int,
   to: Int,
   end: Int,
 ) {
-  require is_level(page, modules, level, via, skips_acceptors), rules.has_no_repeats(modules)
-  require are_targets(page, modules, names, skips_acceptors)
+  require is_level(page, modules, level, via, skips_self_accepting), rules.has_no_repeats(modules)
+  require are_targets(page, modules, names, skips_self_accepting)
   require every at in 1..names.size { rules.is_importer(page, names[at - 1], names[at], via) }
   require 0 <= from < modules.size, 0 <= to < modules.size, 0 <= end < names.size
   require names[0] == name_of(page, modules, from), names[end] == name_of(page, modules, to)
@@ -182,7 +192,7 @@ proof fn prefix_descends(
     prove every node in 0..modules.size {
       if names[end - 1] == name_of(page, modules, node) { level.ranks[to] <= level.ranks[from] }
     } by {
-      prefix_descends(page, modules, level, via, skips_acceptors, names, from, node, end - 1)
+      prefix_descends(page, modules, level, via, skips_self_accepting, names, from, node, end - 1)
       prove level.edges[node].has(to)
     }
   }

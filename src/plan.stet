@@ -158,10 +158,10 @@ fn climb(page: ImportGraph, changed: [Int]) -> List<Step> {
         invariant is_nearest_first(page, changed, steps)
           and every step in steps { origin(step) <= at }
         invariant every other in page.importers[module][..done] {
-          seen.has(other) or page.accepted.has((other, module))
+          seen.has(other) or page.accepted_imports.has((other, module))
         }
 
-        if page.accepted.has((importer, module)) { continue }
+        if page.accepted_imports.has((importer, module)) { continue }
         if seen.add(importer) { steps.push(Step { module: importer, from: at }) }
       }
     }
@@ -190,13 +190,13 @@ fn dead_end(page: ImportGraph, steps: [Step]) -> Int? {
 
   prove every step in steps {
     rules.is_stranded(page, page.modules[step.module].name)
-      == not page.under_acceptors.has(step.module)
+      == not page.under_accepted.has(step.module)
   } by {
     stranded_is_known(page, step.module)
   }
 
   steps.find_where(step => page.entries.has(step.module) and not page.modules[step.module].accepts)
-    else steps.find_where(step => not page.under_acceptors.has(step.module))
+    else steps.find_where(step => not page.under_accepted.has(step.module))
 }
 
 fn path_to(steps: [Step], end: Int) -> List<Int> {

@@ -25,7 +25,7 @@ spec fn has_importers(page: ImportGraph, modules: [Int], count: Int) -> Bool {
   every at, module in modules {
     if at < count and 0 <= module < page.modules.size and not page.modules[module].accepts {
       every importer in page.importers[module] {
-        modules.has(importer) or page.accepted.has((importer, module))
+        modules.has(importer) or page.accepted_imports.has((importer, module))
       }
     }
   }
@@ -140,14 +140,14 @@ proof fn paths_end_well(page: ImportGraph, changed: [Text], rerun: [Text]) {
   }
 }
 
-// The modules that aren't in `under_acceptors` are exactly the stranded ones.
+// The modules that aren't in `under_accepted` are exactly the stranded ones.
 proof fn stranded_is_known(page: ImportGraph, module: Int) {
   require 0 <= module < page.modules.size
-  claim rules.is_stranded(page, page.modules[module].name) == not page.under_acceptors.has(module)
+  claim rules.is_stranded(page, page.modules[module].name) == not page.under_accepted.has(module)
 
   name = page.modules[module].name
-  if page.under_acceptors.keys().find(module) is some(at) {
-    has_acceptor_above(page, at)
+  if page.under_accepted.keys().find(module) is some(at) {
+    has_accepted_above(page, at)
   } else {
     prove every chain: rules.Chain {
       if chain.names.size > 0
@@ -170,17 +170,17 @@ proof fn chain_is_covered(page: ImportGraph, names: [Text], end: Int) {
     rules.is_importer(page, names[at - 1], names[at], :any_import)
   }
 
-  claim page.numbers.get(names[end]) is some(number) and page.under_acceptors.has(number)
+  claim page.numbers.get(names[end]) is some(number) and page.under_accepted.has(number)
 
   if end > 0 { chain_is_covered(page, names, end - 1) }
 }
 
-proof fn has_acceptor_above(page: ImportGraph, at: Int) {
-  require 0 <= at < page.under_acceptors.size
-  claim not rules.is_stranded(page, page.modules[page.under_acceptors.keys()[at]].name)
+proof fn has_accepted_above(page: ImportGraph, at: Int) {
+  require 0 <= at < page.under_accepted.size
+  claim not rules.is_stranded(page, page.modules[page.under_accepted.keys()[at]].name)
   decreases at
 
-  list = page.under_acceptors.keys()
+  list = page.under_accepted.keys()
   name = page.modules[list[at]].name
   if is_accepted(page.modules, list[at]) {
     chain_rescues(page, rules.Chain { names: [name] }, name)
@@ -190,7 +190,7 @@ proof fn has_acceptor_above(page: ImportGraph, at: Int) {
         not rules.is_stranded(page, name)
       }
     } by {
-      has_acceptor_above(page, earlier)
+      has_accepted_above(page, earlier)
       import_is_not_stranded(page, page.modules[list[earlier]].name, name)
     }
   }
