@@ -4,8 +4,9 @@ import shared_state
 import tasks
 import server/listener { Connection }
 import ./edits { Edits }
-import ./history { Batch, Batches, History, Place, place_after_subscribing }
+import ./history { Batch, Batches, History }
 import ./imports { ImportGraph, has_distinct_names, is_listed }
+import ./place { Place, place_after_subscribing }
 import ./plan { Plan }
 import ./protocol { Message, Patch, Problem, Receipt, Reload, Request, Subscribe }
 import ./rules
