@@ -1,13 +1,8 @@
 // The latest batches of changed files, numbered from 1. This is all that connections share.
-import runtime
 import shared_state { SharedState, Table, Visitor }
 
-// Older batches are forgotten once the history takes about this many bytes, or an eighth of the
-// memory limit if that's less.
-const max_history_size = 64 << 20
-
 // Roughly what it takes to keep a batch, a name or a hash, apart from the text.
-const overhead = 64
+pub const overhead = 64
 
 pub shared port Batches = SharedState<History>
 
@@ -40,7 +35,7 @@ pub fn Batch.new(take changed: List<Text>, take hashes: Map<Text, Text>) -> Batc
 pub type History {
   max_size: Int,
   batches: Table<Int, Frozen<Batch>> = Table(),  // Previews read a batch without copying it.
-  size: Int = 0,
+  pub readonly size: Int = 0,
   oldest: Int = 1,
   pub readonly latest: Int = 0,
 }
@@ -50,29 +45,9 @@ pub type History {
 
 fn History.visit_tables(edit self, edit visitor: Visitor) { @batches.visit(edit visitor) }
 
-pub fn new() -> SharedState<History> {
-  max_size = match runtime.read(:memory_limit) {
-    none => max_history_size
-    some(limit) => min(max_history_size, limit / 8)
-  }
-
+// Older batches are forgotten once the history takes about `max_size` bytes.
+pub fn new(max_size: Int) -> SharedState<History> {
   shared_state.new(History { max_size }, History.visit_tables)
-}
-
-// If memory is too short to parse and publish this line, returns the size that the history has to
-// shrink to.
-pub fn size_leaving_room_for(line: [u8]) -> Int? {
-  limit = try runtime.read(:memory_limit)
-  held_by_connections = (try runtime.read(:memory)) - (try runtime.read(:memory_long_lived))
-
-  // The runtime refuses to copy a batch past three quarters of the limit. The sizes here are rough,
-  // so they get half of what the connections leave of that.
-  room = (limit / 4 * 3 - held_by_connections) / 2
-  strings = line.count(byte => byte == '"') / 2
-
-  // The last few small batches would free next to nothing, and a preview may still need them.
-  max_size = max(room - 2 * line.size - overhead * strings, limit / 256)
-  if shared_state.read(Batches, history => history.size > max_size) { max_size } else { none }
 }
 
 fn size_of(batch: Frozen<Batch>) -> Int {

@@ -8,6 +8,7 @@ import net
 import tasks
 import server/listener
 import ./history { Batches }
+import ./memory
 import ./talk
 
 data Options is cli.Cli {
@@ -16,7 +17,7 @@ data Options is cli.Cli {
 
 fn main() {
   Options { port } = cli.read<Options>("patch-or-reload")
-  with Batches = history.new() {
+  with Batches = history.new(memory.max_history_size()) {
     has_listened = listener.serve(
       "127.0.0.1",  // There's no sign-in, so only this machine may connect.
       port,

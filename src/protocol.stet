@@ -48,15 +48,6 @@ pub fn parse(line: [u8]) -> Request fails Problem {
   json.decode_strict<Request>(line) catch e { fail Problem { reason: e.public_message() } }
 }
 
-data Header { kind: Text }
-Header is Json { kind as "type" }
-
-// This skips the other members, so it takes no memory for them. `parse` reports a malformed line.
-pub fn is_publish(line: [u8]) -> Bool {
-  header = json.decode<Header>(line) catch _ { return false }
-  header.kind == "publish"
-}
-
 pub fn explain(invalid: InvalidGraph) -> Problem {
   Problem {
     reason: match invalid {

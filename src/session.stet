@@ -1,11 +1,12 @@
 // What the broker knows of one client. It answers each request, and tells a preview of the batches
-// that concern it. Only this module can move a preview's place in the history.
+// that concern it. Only this module changes the history, or moves a preview's place in it.
 import shared_state
 import tasks
 import server/listener { Connection }
 import ./edits { Edits }
 import ./history { Batch, Batches, History }
 import ./imports { ImportGraph, has_distinct_names, is_listed }
+import ./memory
 import ./place { Place, place_after_subscribing }
 import ./plan { Plan }
 import ./protocol { Message, Patch, Problem, Receipt, Reload, Request, Subscribe }
@@ -128,6 +129,14 @@ pub fn Session.catch_up(edit self, edit connection: Connection) {
     tell(edit connection, preview.page, edit preview.edits, number)
     preview.place.heard = number
     if not tasks.yield_now() { fail listener.EndReason.draining }
+  }
+}
+
+// If the line is a save and memory is too short for it, forgets batches. Call it before parsing.
+pub fn make_room_for(line: [u8]) {
+  history_size = shared_state.read(Batches, history => history.size)
+  if memory.size_leaving_room_for(line, history_size) is some(size) {
+    shared_state.change(Batches, (history, _) => history.shrink_to(size))
   }
 }
 

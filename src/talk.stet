@@ -1,12 +1,10 @@
 // Handles one connection. Each preview works through the history in its own task, so a slow one
 // holds up nobody else.
 import net
-import shared_state
 import tasks
 import server/listener { Connection }
-import ./history { Batches }
-import ./protocol { Message, Problem, Request, max_line_size }
-import ./session { Session, batch_published }
+import ./protocol { Message, Problem, max_line_size }
+import ./session { Session, batch_published, make_room_for }
 
 // A socket holds less than this, so only a client that goes on sending is cut short by it.
 const max_unread_size = 8 * max_line_size
@@ -24,6 +22,9 @@ pub const options: listener.Options = listener.Options {
 }
 
 pub fn handle_connection(edit connection: Connection) {
+  // No line is parsed until there's room for it.
+  claim before protocol.parse(parsed) { last make_room_for(line) returned _ and line == parsed }
+
   converse(edit connection) catch e {
     match e {
       Problem(problem) => connection.send(Message.error(problem).line())
@@ -78,17 +79,8 @@ fn reply(edit connection: Connection, edit client: Session, line: [u8]) {
     Session.answer.calls.size == 1 and Connection.send.calls.size == 1
   }
 
-  connection.send(client.answer(parse(line)).line())
-}
-
-// Room for a save is made first, since parsing may be what runs out of memory. None is made for a
-// subscription, as one preview's hashes could then cost another its batches.
-fn parse(line: [u8]) -> Request {
-  if history.size_leaving_room_for(line) is some(size) and protocol.is_publish(line) {
-    shared_state.change(Batches, (batches, _) => batches.shrink_to(size))
-  }
-
-  protocol.parse(line)
+  make_room_for(line)
+  connection.send(client.answer(protocol.parse(line)).line())
 }
 
 // Once a send has failed, a Connection won't read any more, so this goes to its socket. There's one
@@ -110,7 +102,8 @@ fn publish_unanswered(input: [u8]) {
   end = input.find_last('\n') else return
   for line in input[..end].split('\n') {
     if (line.strip_suffix("\r") else line).size > max_line_size { return }
-    request = parse(line)
+    make_room_for(line)
+    request = protocol.parse(line)
     if request is :publish(_) { _ = client.answer(request) }
     if not tasks.yield_now() { return }
   }
