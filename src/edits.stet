@@ -40,17 +40,35 @@ spec fn has_only_same_hash(page: ImportGraph, batches: [Batch], name: Str) -> Bo
   }
 }
 
-pub spec fn Edits.is_unchanged(
-  self,
-  page: ImportGraph,
-  number: Int,
-  batch: Batch,
-  name: Str,
-) -> Bool {
-  if number <= @subscribed_after {
-    has_same_hash(page, batch, name) or batch.changed.has(name) and is_unedited(page, @seen, name)
+// The batch with this number came after the subscription, so it isn't in the backlog.
+pub spec fn Edits.is_new(self, number: Int) -> Bool { number > @subscribed_after }
+
+// A save in the backlog has changed its file, unless the preview has that save or the file's last.
+spec fn Edits.is_change_in_backlog(self, page: ImportGraph, batch: Batch, name: Str) -> Bool {
+  not has_same_hash(page, batch, name) and not is_unedited(page, @seen, name)
+}
+
+// A new save has changed its file if it has another hash or none, or if it undoes an edit.
+spec fn Edits.is_new_change(self, page: ImportGraph, batch: Batch, name: Str) -> Bool {
+  not has_same_hash(page, batch, name) or not is_unedited(page, @seen, name)
+}
+
+// The files of the batch with this number that have changed for the preview, in the batch's order.
+pub spec fn Edits.changes(self, page: ImportGraph, number: Int, batch: Batch) -> [Text] {
+  if @is_new(number) {
+    batch.changed.filter(name => @is_new_change(page, batch, name))
   } else {
-    has_same_hash(page, batch, name) and is_unedited(page, @seen, name)
+    batch.changed.filter(name => @is_change_in_backlog(page, batch, name))
+  }
+}
+
+// The files of a batch that have changed. If they all have, that saves copying every name.
+pub type Changed = all([Text]) | only(List<Text>)
+
+pub fn Changed.files(self) -> [Text] {
+  match self {
+    :all(files) => files
+    :only(files) => files
   }
 }
 
@@ -82,29 +100,75 @@ pub fn Edits.new(page: ImportGraph, subscribed_after: Int, backlog: [Frozen<Batc
   edits
 }
 
-// Returns those files of the preview's next batch that haven't changed for it.
-pub fn Edits.sift(edit self, page: ImportGraph, number: Int, batch: Batch) -> Set<Text> {
+pub fn Edits.is_in_backlog(self, number: Int) -> Bool {
+  claim result == not @is_new(number)
+
+  number <= @subscribed_after
+}
+
+// Finds the files that have changed in a batch of the backlog, which has been taken in already.
+pub fn Edits.changed_in_backlog(self, page: ImportGraph, batch: Batch) -> Changed {
+  from batch
+  proved require @is_for(page)
+  claim result.files() == batch.changed.filter(name => @is_change_in_backlog(page, batch, name))
+
+  // A file that was never edited disturbs nobody, so long as its hash is always given.
+  claim every name in result.files() { not has_same_hash(page, batch, name) }
+
+  // A save is passed over just if the preview has it, or has the file's last save.
+  claim every at, last in @seen {
+    every name in last.changed {
+      if batch.changed.has(name)
+          and every later in @seen[at + 1..] { not later.changed.has(name) } {
+        result.files().has(name)
+          != (has_same_hash(page, batch, name) or has_same_hash(page, last, name))
+      }
+    }
+  } by {
+    last_save_decides(page, @seen, at, name)
+  }
+
+  // A save from before the subscription is there for any rerun to load, so even an undo is no news.
+  var unchanged = with_same_hash(page, batch)
+  for at, name in batch.changed {
+    invariant every other: Text {
+      unchanged.has(other)
+        == (has_same_hash(page, batch, other)
+          or batch.changed[..at].has(other) and @unedited.has(other))
+    }
+
+    if @unedited.has(name) { unchanged.add(name) }
+  }
+
+  prove every name in batch.changed {
+    unchanged.has(name) != @is_change_in_backlog(page, batch, name)
+  }
+
+  all_but(batch.changed, unchanged)
+}
+
+// Takes in the next batch after the subscription, and returns its files that have changed.
+pub fn Edits.take_in_new(edit self, page: ImportGraph, batch: Batch) -> Changed {
+  from batch
   proved require @is_for(page)
   claim @is_for(page) and @subscribed_after == old @subscribed_after
-  claim identical(@seen, if number <= @subscribed_after { old @seen } else { old @seen + [batch] })
-  claim every name: Text {
-    result.has(name) == (old self).is_unchanged(page, number, batch, name)
-  }
+  claim identical(@seen, old @seen + [batch])
+  claim result.files() == batch.changed.filter(name => (old self).is_new_change(page, batch, name))
 
   // A file that was never edited disturbs nobody, so long as its hash is always given.
   claim every name in batch.changed {
     if has_only_same_hash(page, old @seen, name) and has_same_hash(page, batch, name) {
-      result.has(name)
+      not result.files().has(name)
     }
   } by {
     never_edited(page, old @seen, name)
   }
 
-  // No new save is passed over if its hash differs from that of the file's save before it.
+  // No save is passed over if its hash differs from that of the file's save before it.
   claim every at, earlier in old @seen {
     every name in earlier.changed {
-      if number > @subscribed_after
-          and result.has(name)
+      if batch.changed.has(name)
+          and not result.files().has(name)
           and every between in (old @seen)[at + 1..] { not between.changed.has(name) } {
         earlier.hashes.get(name) == batch.hashes.get(name)
       }
@@ -113,34 +177,25 @@ pub fn Edits.sift(edit self, page: ImportGraph, number: Int, batch: Batch) -> Se
     last_save_decides(page, old @seen, at, name)
   }
 
-  // A save in the backlog is passed over just if the preview has it, or has the file's last save.
-  claim every at, last in old @seen {
-    every name in last.changed {
-      if number <= @subscribed_after
-          and batch.changed.has(name)
-          and every later in (old @seen)[at + 1..] { not later.changed.has(name) } {
-        result.has(name) == (has_same_hash(page, batch, name) or has_same_hash(page, last, name))
-      }
-    }
-  }
-
-  var same = with_same_hash(page, batch)
-  if number <= @subscribed_after {
-    // A save from before the subscription is there for any rerun to load, so even an undo is no
-    // news.
-    for name in batch.changed {
-      if @unedited.has(name) { same.add(name) }
-    }
-
-    return same
-  }
-
+  same = with_same_hash(page, batch)
   unchanged = same.filter(name => @unedited.has(name))
+  prove every name in batch.changed { unchanged.has(name) != @is_new_change(page, batch, name) }
   @take_in(page, batch, same)
-  unchanged
+  all_but(batch.changed, unchanged)
 }
 
-fn Edits.take_in(edit self, page: ImportGraph, batch: Batch, same: Set<Text>) {
+fn all_but(files: [Text], unchanged: Set<Text>) -> Changed {
+  from files
+  claim result.files() == files.filter(name => not unchanged.has(name))
+
+  if unchanged.is_empty() {
+    :all(files)
+  } else {
+    :only(files.filter(name => not unchanged.has(name)))
+  }
+}
+
+fn Edits.take_in(edit self, page: ImportGraph, batch: Batch, take same: Set<Text>) {
   proved require @is_for(page)
   proved require every name: Text { same.has(name) == has_same_hash(page, batch, name) }
   claim @is_for(page) and identical(@seen, old @seen + [batch])

@@ -19,8 +19,12 @@ pub type Session { preview: Preview? = none }
 type Preview { page: ImportGraph, place: Place, edits: Edits }
   claim @edits.is_for(@page)
 
-// How many batches have been dealt with that came after the subscription.
-spec fn Preview.new_batches(self) -> Int { max(@place.heard - @edits.subscribed_after, 0) }
+// Since it was `before`, the preview has taken in one batch for each new one that its place has
+// moved past. It had taken in the backlog already.
+spec fn Preview.has_taken_in_new_batches(self, before: Preview) -> Bool {
+  passed = range_list(before.place.heard + 1, @place.heard + 1)
+  @edits.seen.size == before.edits.seen.size + passed.count(number => @edits.is_new(number))
+}
 
 pub fn Session.new() -> Session { Session {} }
 
@@ -109,8 +113,7 @@ pub fn Session.catch_up(edit self, edit connection: Connection) {
       some(before) => @preview is some(after)
         and identical(after.page, before.page)
         and after.edits.subscribed_after == before.edits.subscribed_after
-        and after.edits.seen.size - after.new_batches()
-          == before.edits.seen.size - before.new_batches()
+        and after.has_taken_in_new_batches(before)
         and after.place.joined == before.place.joined
         and after.place.heard == before.place.heard + tell.calls.size
         and tell never failed
@@ -122,9 +125,8 @@ pub fn Session.catch_up(edit self, edit connection: Connection) {
 
   edit preview = @preview else return
   for number in preview.place.heard + 1..=latest_batch() {
-    invariant old @preview is some(before)
-      and preview.edits.seen.size - preview.new_batches()
-        == before.edits.seen.size - before.new_batches()
+    invariant old @preview is some(before) and preview.has_taken_in_new_batches(before)
+    invariant preview.place.heard == number - 1
 
     tell(edit connection, preview.page, edit preview.edits, number)
     preview.place.heard = number
@@ -176,11 +178,7 @@ fn tell(edit connection: Connection, page: ImportGraph, edit edits: Edits, numbe
     last History.batch returned some(batch)
       and identical(
         edits.seen,
-        if number <= edits.subscribed_after {
-          old edits.seen
-        } else {
-          old edits.seen + [batch.value]
-        },
+        if edits.is_new(number) { old edits.seen + [batch.value] } else { old edits.seen },
       )
   }
 
@@ -190,9 +188,7 @@ fn tell(edit connection: Connection, page: ImportGraph, edit edits: Edits, numbe
     identical(decided_for, page)
       and last History.batch(_, asked) returned some(batch)
       and asked == number
-      and changed == batch.changed.filter(
-        name => not (old edits).is_unchanged(page, number, batch.value, name)
-      )
+      and changed == (old edits).changes(page, number, batch.value)
   }
 
   // What's sent is that decision, with that number.
@@ -209,14 +205,13 @@ fn tell(edit connection: Connection, page: ImportGraph, edit edits: Edits, numbe
 
   batch = shared_state.read(Batches, history => history.batch(number))
     else fail Problem { reason: "batch {number} is too old to be remembered" }
-  unchanged = edits.sift(page, number, batch.value)
-  changed: [Text] = if unchanged.is_empty() {
-    batch.changed  // This saves copying every name.
+  changed = if edits.is_in_backlog(number) {
+    edits.changed_in_backlog(page, batch.value)
   } else {
-    batch.changed.filter(name => not unchanged.has(name))
+    edits.take_in_new(page, batch.value)
   }
 
-  if notice(page, number, changed) is some(message) {
+  if notice(page, number, changed.files()) is some(message) {
     connection.send(message.line())
     connection.mark_idle()
   }
