@@ -16,40 +16,46 @@ pub fn rerun_order(page: ImportGraph, stale: [Int]) -> List<Text> {
   claim rules.has_dependencies_first(page, result, :ordinary_import)
   claim rules.has_imports_first(page, result) and rules.has_circles_as_loaded(page, result)
 
-  // A node's number is its position in `modules`. The outer circles are those of all the imports,
-  // the middle ones are what's left of them without the lazy imports, and the inner ones are what's
-  // left of those once they're broken at their accepting modules.
+  // A node's number is its position in `modules`. The nodes are ranked at three levels. The outer
+  // one has all the imports, the middle one leaves out the lazy imports, and the inner one also
+  // leaves out the imports that lead to a self-accepting module.
   modules = stale.sorted_by(module => page.load_positions[module])
-  ordinary = imports_among(page, modules, :ordinary_import)
-  middle = circles.rank(ordinary)
-  needed = without_self_accepting(page, modules, ordinary)
-  inner = circles.rank(needed)
+  middle = Ranking(imports_among(page, modules, :ordinary_import))
+  inner = Ranking(without_self_accepting(page, modules, middle.edges))
 
   // Many patches have no lazy imports, and are spared a third search.
   has_lazy = modules.any(module => not page.lazy_imports[module].is_empty())
-  spec ordinary_edges = ordinary
-  edges = if has_lazy { imports_among(page, modules, :any_import) } else { ordinary }
-  outer = if has_lazy { circles.rank(edges) } else { copy middle }
-  order = sort_nodes(outer, middle, inner)
-  rerun = order.map(node => page.modules[modules[node]].name)
-  prove rules.has_names_of(page, rerun, modules)
-  spec levels = Levels {
-    outer: Level { edges, ranks: outer },
-    middle: Level { edges: ordinary_edges, ranks: middle },
-    inner: Level { edges: needed, ranks: inner },
+  outer: read Ranking = if has_lazy {
+    Ranking(imports_among(page, modules, :any_import))
+  } else {
+    middle
   }
 
-  proof dependencies_come_first(page, modules, levels, order, rerun, :any_import)
-  proof dependencies_come_first(page, modules, levels, order, rerun, :ordinary_import)
-  proof imports_come_first(page, modules, levels, order, rerun)
-  proof circles_stay_as_loaded(page, modules, levels, order, rerun)
+  order = sort_nodes(outer.ranks, middle.ranks, inner.ranks)
+  rerun = order.map(node => page.modules[modules[node]].name)
+  prove rules.has_names_of(page, rerun, modules)
+  spec nodes = Nodes { page, modules, outer, middle, inner }
+  proof dependencies_come_first(nodes, order, rerun, :outer)
+  proof dependencies_come_first(nodes, order, rerun, :middle)
+  proof imports_come_first(nodes, order, rerun)
+  proof circles_stay_as_loaded(nodes, order, rerun)
   rerun
+}
+
+// One level's edges, and the rank of each node by those. The members of a circle share a rank.
+data Ranking { edges: List<List<Int>>, ranks: List<Int> }
+
+fn Ranking.new(take edges: List<List<Int>>) -> Ranking {
+  proved require circles.is_graph(edges)
+
+  ranks = circles.rank(edges)
+  Ranking { edges, ranks }
 }
 
 fn imports_among(page: ImportGraph, modules: [Int], via: Via) -> List<List<Int>> {
   proved require rules.has_no_repeats(modules)
   proved require every module in modules { 0 <= module < page.modules.size }
-  claim has_edges(page, modules, result, via, false)
+  claim has_edges(page, modules, result, if via is :any_import { :outer } else { :middle })
 
   var nodes = Map<Int, Int>()
   for node, module in modules {
@@ -66,14 +72,14 @@ fn imports_among(page: ImportGraph, modules: [Int], via: Via) -> List<List<Int>>
   })
 }
 
-// Leaves out the edges that lead to an accepting module.
+// Leaves out the edges that lead to a module that accepts its own replacement.
 fn without_self_accepting(
   page: ImportGraph,
   modules: [Int],
   edges: [List<Int>],
 ) -> List<List<Int>> {
-  proved require has_edges(page, modules, edges, :ordinary_import, false)
-  claim has_edges(page, modules, result, :ordinary_import, true)
+  proved require has_edges(page, modules, edges, :middle)
+  claim has_edges(page, modules, result, :inner)
 
   edges.map(targets => targets.filter(node => not page.modules[modules[node]].accepts))
 }

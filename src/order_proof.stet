@@ -1,39 +1,30 @@
 // Why sorting by the three rankings gives a right order.
 part of order
 
-// The edges are the imports among these modules. With `skips_self_accepting`, none leads to one
-// that accepts.
-spec fn has_edges(
-  page: ImportGraph,
-  modules: [Int],
-  edges: [List<Int>],
-  via: Via,
-  skips_self_accepting: Bool,
-) -> Bool {
+// Which imports are a level's edges. `rerun_order` says why.
+spec type Level = outer | middle | inner
+
+spec fn Level.via(self) -> Via {
+  if self is :outer { :any_import } else { :ordinary_import }
+}
+
+// A target is a module that the level's edges may lead to.
+spec fn Level.is_target(self, page: ImportGraph, name: Str) -> Bool {
+  not (self is :inner and rules.accepts(page, name))
+}
+
+// The edges are the level's imports among these modules.
+spec fn has_edges(page: ImportGraph, modules: [Int], edges: [List<Int>], level: Level) -> Bool {
   edges.size == modules.size
     and circles.is_graph(edges)
     and (every module in modules { 0 <= module < page.modules.size })
     and every from in 0..modules.size {
       every to in 0..modules.size {
         edges[from].has(to)
-          == (does_import(page.modules, modules[from], modules[to], via)
-            and not (skips_self_accepting and page.modules[modules[to]].accepts))
+          == (does_import(page.modules, modules[from], modules[to], level.via())
+            and level.is_target(page, page.modules[modules[to]].name))
       }
     }
-}
-
-// One of the rankings, and the edges that it's of.
-spec data Level { edges: List<List<Int>>, ranks: List<Int> }
-
-spec fn is_level(
-  page: ImportGraph,
-  modules: [Int],
-  level: Level,
-  via: Via,
-  skips_self_accepting: Bool,
-) -> Bool {
-  has_edges(page, modules, level.edges, via, skips_self_accepting)
-    and circles.is_ranking(level.edges, level.ranks)
 }
 
 spec fn is_sorted_by_ranks(order: [Int], outer: [Int], middle: [Int], inner: [Int]) -> Bool {
@@ -48,38 +39,59 @@ spec fn is_sorted_by_ranks(order: [Int], outer: [Int], middle: [Int], inner: [In
     }
 }
 
-spec fn name_of(page: ImportGraph, modules: [Int], node: Int) -> Str {
-  if modules.get(node) is some(module) and page.modules.get(module) is some(found) {
+// A patch's modules, each of which is a node, and their ranking at each level.
+spec data Nodes {
+  page: ImportGraph,
+  modules: List<Int>,
+  outer: Ranking,
+  middle: Ranking,
+  inner: Ranking,
+}
+
+spec fn Nodes.at(self, level: Level) -> Ranking {
+  match level {
+    :outer => @outer
+    :middle => @middle
+    :inner => @inner
+  }
+}
+
+spec fn Nodes.is_ranked_at(self, level: Level) -> Bool {
+  rules.has_no_repeats(@modules)
+    and has_edges(@page, @modules, @at(level).edges, level)
+    and circles.is_ranking(@at(level).edges, @at(level).ranks)
+}
+
+spec fn Nodes.name(self, node: Int) -> Str {
+  if @modules.get(node) is some(module) and @page.modules.get(module) is some(found) {
     found.name
   } else {
     ""
   }
 }
 
-// Of the nodes' names, the list has just those that an edge may lead to.
-spec fn has_targets(
-  page: ImportGraph,
-  modules: [Int],
-  among: [Text],
-  skips_self_accepting: Bool,
-) -> Bool {
-  every node in 0..modules.size {
-    among.has(name_of(page, modules, node))
-      == not (skips_self_accepting and rules.accepts(page, name_of(page, modules, node)))
+// The list has the name of each node that's a target, and may have others.
+spec fn Nodes.has_every_target(self, level: Level, names: [Text]) -> Bool {
+  every node in 0..@modules.size {
+    if level.is_target(@page, @name(node)) { names.has(@name(node)) }
   }
 }
 
-// An edge may lead to each name in the list.
-spec fn are_targets(
-  page: ImportGraph,
-  modules: [Int],
-  names: [Text],
-  skips_self_accepting: Bool,
-) -> Bool {
+// Each name in the list is that of a node that's a target, though some may be missing.
+spec fn Nodes.has_only_targets(self, level: Level, names: [Text]) -> Bool {
   every name in names {
-    not (skips_self_accepting and rules.accepts(page, name))
-      and any node in 0..modules.size { name == name_of(page, modules, node) }
+    level.is_target(@page, name) and any node in 0..@modules.size { name == @name(node) }
   }
+}
+
+// How the lists in `rerun_order` relate to each other.
+spec fn Nodes.is_sorted_into(self, order: [Int], rerun: [Text]) -> Bool {
+  @is_ranked_at(:outer)
+    and @is_ranked_at(:middle)
+    and @is_ranked_at(:inner)
+    and is_sorted_by_ranks(order, @outer.ranks, @middle.ranks, @inner.ranks)
+    and rerun.size == order.size
+    and every at, node in order { rerun[at] == @name(node) }
 }
 
 proof fn chain_leads(
@@ -101,167 +113,97 @@ proof fn ordinary_chain_leads(page: ImportGraph, among: [Text], from: Str, to: S
 }
 
 // A route through nodes is a chain of their modules.
-proof fn route_is_chain(
-  page: ImportGraph,
-  modules: [Int],
-  edges: [List<Int>],
-  via: Via,
-  skips_self_accepting: Bool,
-  among: [Text],
-  from: Int,
-  to: Int,
-) {
-  require has_edges(page, modules, edges, via, skips_self_accepting),
-    has_targets(page, modules, among, skips_self_accepting)
-  require circles.leads_to(edges, from, to), among.has(name_of(page, modules, from))
-  claim rules.leads_to(page, among, name_of(page, modules, from), name_of(page, modules, to), via)
+proof fn route_is_chain(nodes: Nodes, level: Level, among: [Text], from: Int, to: Int) {
+  require nodes.is_ranked_at(level), nodes.has_every_target(level, among)
+  require circles.leads_to(nodes.at(level).edges, from, to), among.has(nodes.name(from))
+  claim rules.leads_to(nodes.page, among, nodes.name(from), nodes.name(to), level.via())
 
   prove every route: circles.Route {
-    if circles.is_route(edges, route.nodes, from, to) {
-      rules.leads_to(page, among, name_of(page, modules, from), name_of(page, modules, to), via)
+    if circles.is_route(nodes.at(level).edges, route.nodes, from, to) {
+      rules.leads_to(nodes.page, among, nodes.name(from), nodes.name(to), level.via())
     }
   } by {
-    chain = rules.Chain { names: route.nodes.map(node => page.modules[modules[node]].name) }
-    chain_leads(page, among, chain, name_of(page, modules, from), name_of(page, modules, to), via)
+    chain = rules.Chain {
+      names: route.nodes.map(node => nodes.page.modules[nodes.modules[node]].name),
+    }
+
+    chain_leads(nodes.page, among, chain, nodes.name(from), nodes.name(to), level.via())
   }
 }
 
 // No chain along a level's edges leads to a higher rank.
-proof fn chain_descends(
-  page: ImportGraph,
-  modules: [Int],
-  level: Level,
-  via: Via,
-  skips_self_accepting: Bool,
-  among: [Text],
-  from: Int,
-  to: Int,
-) {
-  require is_level(page, modules, level, via, skips_self_accepting), rules.has_no_repeats(modules)
-  require are_targets(page, modules, among, skips_self_accepting)
-  require 0 <= from < modules.size, 0 <= to < modules.size
-  require rules.leads_to(page, among, name_of(page, modules, from), name_of(page, modules, to), via)
-  claim level.ranks[to] <= level.ranks[from]
+proof fn chain_descends(nodes: Nodes, level: Level, among: [Text], from: Int, to: Int) {
+  require nodes.is_ranked_at(level), nodes.has_only_targets(level, among)
+  require 0 <= from < nodes.modules.size, 0 <= to < nodes.modules.size
+  require rules.leads_to(nodes.page, among, nodes.name(from), nodes.name(to), level.via())
+  claim nodes.at(level).ranks[to] <= nodes.at(level).ranks[from]
 
+  ranks = nodes.at(level).ranks
   prove every chain: rules.Chain {
-    if rules.is_chain(
-      page,
-      chain.names,
-      name_of(page, modules, from),
-      name_of(page, modules, to),
-      via,
-    ) and every name in chain.names { among.has(name) } {
-      level.ranks[to] <= level.ranks[from]
+    if rules.is_chain(nodes.page, chain.names, nodes.name(from), nodes.name(to), level.via())
+        and every name in chain.names { among.has(name) } {
+      ranks[to] <= ranks[from]
     }
   } by {
-    names = chain.names
-    prefix_descends(
-      page,
-      modules,
-      level,
-      via,
-      skips_self_accepting,
-      names,
-      from,
-      to,
-      names.size - 1,
-    )
+    prefix_descends(nodes, level, chain.names, from, to, chain.names.size - 1)
   }
 }
 
-proof fn prefix_descends(
-  page: ImportGraph,
-  modules: [Int],
-  level: Level,
-  via: Via,
-  skips_self_accepting: Bool,
-  names: [Text],
-  from: Int,
-  to: Int,
-  end: Int,
-) {
-  require is_level(page, modules, level, via, skips_self_accepting), rules.has_no_repeats(modules)
-  require are_targets(page, modules, names, skips_self_accepting)
-  require every at in 1..names.size { rules.is_importer(page, names[at - 1], names[at], via) }
-  require 0 <= from < modules.size, 0 <= to < modules.size, 0 <= end < names.size
-  require names[0] == name_of(page, modules, from), names[end] == name_of(page, modules, to)
-  claim level.ranks[to] <= level.ranks[from]
+proof fn prefix_descends(nodes: Nodes, level: Level, names: [Text], from: Int, to: Int, end: Int) {
+  require nodes.is_ranked_at(level), nodes.has_only_targets(level, names)
+  require every at in 1..names.size {
+    rules.is_importer(nodes.page, names[at - 1], names[at], level.via())
+  }
+
+  require 0 <= from < nodes.modules.size, 0 <= to < nodes.modules.size, 0 <= end < names.size
+  require names[0] == nodes.name(from), names[end] == nodes.name(to)
+  claim nodes.at(level).ranks[to] <= nodes.at(level).ranks[from]
   decreases end
 
+  ranking = nodes.at(level)
   if end > 0 {
-    prove every node in 0..modules.size {
-      if names[end - 1] == name_of(page, modules, node) { level.ranks[to] <= level.ranks[from] }
+    prove every node in 0..nodes.modules.size {
+      if names[end - 1] == nodes.name(node) { ranking.ranks[to] <= ranking.ranks[from] }
     } by {
-      prefix_descends(page, modules, level, via, skips_self_accepting, names, from, node, end - 1)
-      prove level.edges[node].has(to)
+      prefix_descends(nodes, level, names, from, node, end - 1)
+      prove ranking.edges[node].has(to)
     }
   }
 }
 
-spec data Levels { outer: Level, middle: Level, inner: Level }
+proof fn dependencies_come_first(nodes: Nodes, order: [Int], rerun: [Text], level: Level) {
+  require nodes.is_sorted_into(order, rerun), level is :outer | :middle
+  claim rules.has_dependencies_first(nodes.page, rerun, level.via())
 
-// How the lists in `rerun_order` relate to each other.
-spec fn is_worked_out(
-  page: ImportGraph,
-  modules: [Int],
-  levels: Levels,
-  order: [Int],
-  rerun: [Text],
-) -> Bool {
-  rules.has_no_repeats(modules)
-    and is_level(page, modules, levels.outer, :any_import, false)
-    and is_level(page, modules, levels.middle, :ordinary_import, false)
-    and is_level(page, modules, levels.inner, :ordinary_import, true)
-    and is_sorted_by_ranks(order, levels.outer.ranks, levels.middle.ranks, levels.inner.ranks)
-    and rerun.size == order.size
-    and every at, node in order { rerun[at] == name_of(page, modules, node) }
-}
-
-proof fn dependencies_come_first(
-  page: ImportGraph,
-  modules: [Int],
-  levels: Levels,
-  order: [Int],
-  rerun: [Text],
-  via: Via,
-) {
-  require is_worked_out(page, modules, levels, order, rerun)
-  claim rules.has_dependencies_first(page, rerun, via)
-
-  level = if via is :any_import { levels.outer } else { levels.middle }
-  prove has_targets(page, modules, rerun, false) and are_targets(page, modules, rerun, false)
+  prove nodes.has_every_target(level, rerun) and nodes.has_only_targets(level, rerun)
   prove every at, later in rerun {
     every before in 0..at {
-      if rules.leads_to(page, rerun, rerun[before], later, via) {
-        rules.leads_to(page, rerun, later, rerun[before], via)
+      if rules.leads_to(nodes.page, rerun, rerun[before], later, level.via()) {
+        rules.leads_to(nodes.page, rerun, later, rerun[before], level.via())
       }
     }
   } by {
-    if via is :ordinary_import { ordinary_chain_leads(page, rerun, rerun[before], later) }
-    chain_descends(page, modules, levels.outer, :any_import, false, rerun, order[before], order[at])
-    chain_descends(page, modules, level, via, false, rerun, order[before], order[at])
+    if level is :middle {
+      ordinary_chain_leads(nodes.page, rerun, rerun[before], later)
+    }
+
+    chain_descends(nodes, :outer, rerun, order[before], order[at])
+    chain_descends(nodes, level, rerun, order[before], order[at])
 
     // So their ranks tie, and they're on a circle.
-    prove level.ranks[order[before]] == level.ranks[order[at]]
-    route_is_chain(page, modules, level.edges, via, false, rerun, order[at], order[before])
+    prove nodes.at(level).ranks[order[before]] == nodes.at(level).ranks[order[at]]
+    route_is_chain(nodes, level, rerun, order[at], order[before])
   }
 }
 
-proof fn imports_come_first(
-  page: ImportGraph,
-  modules: [Int],
-  levels: Levels,
-  order: [Int],
-  rerun: [Text],
-) {
-  require is_worked_out(page, modules, levels, order, rerun)
-  claim rules.has_imports_first(page, rerun)
+proof fn imports_come_first(nodes: Nodes, order: [Int], rerun: [Text]) {
+  require nodes.is_sorted_into(order, rerun)
+  claim rules.has_imports_first(nodes.page, rerun)
 
+  page = nodes.page
   plain = rules.not_accepting(page, rerun)
-  ordinary = levels.middle.edges
-  needed = levels.inner.edges
-  prove has_targets(page, modules, rerun, false)
-  prove has_targets(page, modules, plain, true)
+  prove nodes.has_every_target(:middle, rerun)
+  prove nodes.has_every_target(:inner, plain)
   prove every at, later in rerun {
     every before in 0..at {
       if rules.is_importer(page, rerun[before], later, :ordinary_import) {
@@ -271,41 +213,27 @@ proof fn imports_come_first(
       }
     }
   } by {
-    prove levels.outer.edges[order[before]].has(order[at])
-    prove ordinary[order[before]].has(order[at])
-    route_is_chain(
-      page,
-      modules,
-      ordinary,
-      :ordinary_import,
-      false,
-      rerun,
-      order[at],
-      order[before],
-    )
+    prove nodes.outer.edges[order[before]].has(order[at])
+    prove nodes.middle.edges[order[before]].has(order[at])
+    route_is_chain(nodes, :middle, rerun, order[at], order[before])
     if not rules.accepts(page, later) {
-      prove needed[order[before]].has(order[at])
-      route_is_chain(page, modules, needed, :ordinary_import, true, plain, order[at], order[before])
+      prove nodes.inner.edges[order[before]].has(order[at])
+      route_is_chain(nodes, :inner, plain, order[at], order[before])
     }
   }
 }
 
-proof fn circles_stay_as_loaded(
-  page: ImportGraph,
-  modules: [Int],
-  levels: Levels,
-  order: [Int],
-  rerun: [Text],
-) {
-  require is_worked_out(page, modules, levels, order, rerun)
-  require every at, module in modules {
+proof fn circles_stay_as_loaded(nodes: Nodes, order: [Int], rerun: [Text]) {
+  require nodes.is_sorted_into(order, rerun)
+  require every at, module in nodes.modules {
     every before in 0..at {
-      page.load_positions[modules[before]] <= page.load_positions[module]
+      nodes.page.load_positions[nodes.modules[before]] <= nodes.page.load_positions[module]
     }
   }
 
-  claim rules.has_circles_as_loaded(page, rerun)
+  claim rules.has_circles_as_loaded(nodes.page, rerun)
 
+  page = nodes.page
   plain = rules.not_accepting(page, rerun)
   prove every at, later in rerun {
     every before in 0..at {
@@ -318,9 +246,9 @@ proof fn circles_stay_as_loaded(
     from = order[before]
     to = order[at]
     ordinary_chain_leads(page, plain, rerun[before], later)
-    chain_descends(page, modules, levels.outer, :any_import, false, plain, from, to)
-    chain_descends(page, modules, levels.middle, :ordinary_import, false, plain, from, to)
-    chain_descends(page, modules, levels.inner, :ordinary_import, true, plain, from, to)
+    chain_descends(nodes, :outer, plain, from, to)
+    chain_descends(nodes, :middle, plain, from, to)
+    chain_descends(nodes, :inner, plain, from, to)
 
     // So all three ranks tie, and the nodes' numbers decide.
     prove from < to
