@@ -29,22 +29,25 @@
 ## Other rules
 **Requests**
 - These are ignored: an import of a module that isn't listed, a name in `accepted_imports` that
-  isn't a listed import of that module, a repeat in that list, and a name in `hashes` that isn't in
-  `changed`. That last takes no room in the history.
+  isn't a listed import of that module, a repeat in that list or among the entry points, and a name
+  in `hashes` that isn't in `changed`. That last takes no room in the history.
+- A hash is any string, even an empty one, and is compared exactly.
 - A whole request is refused if it has an unknown member, a name that isn't valid Unicode, a `hash`
   of null, or `hashes` that isn't an object of strings or has a name twice.
 - A subscription is refused if it lists a module twice, or else if it lacks an entry point. The
   error names the first such module.
 - `since` is refused on a connection's first subscription, and if it's before that subscription's
   batch or after the last one that the broker has dealt with for this preview.
-- An empty batch gets a number. One connection may both subscribe and publish.
+- Every batch gets a number and a receipt, even one that's empty or changes nothing.
+- One connection may both subscribe and publish. A carriage return may come before a newline.
 
 **Notices**
 - A preview gets at most one notice for a batch with each subscription, and batches aren't merged.
-- A leftover module on a circle is above itself. So if it accepts its import on that circle, a save
-  of its own file reruns the circle, and doesn't reload the page.
-- A batch that's looked at again after `since` counts as a file's last save, for the batches that
-  follow. So an edit that's heard of that way can be undone too.
+- A module on a circle is above itself. So if one that no entry point leads to accepts its import on
+  that circle, a save of its own file reruns the circle, and doesn't reload the page.
+- The order in which a page loaded follows ordinary imports alone, accepted or not, each from top to
+  bottom. It starts from each entry point in turn, then from each lazily imported module in the
+  order of `modules`, and then from the rest in that order.
 
 **Connections and memory**
 - A client may be silent for as long as it likes between lines. It's disconnected if it stalls for
