@@ -218,6 +218,8 @@ proof fn imports_come_first(nodes: Nodes, order: [Int], rerun: [Text]) {
     route_is_chain(nodes, :middle, rerun, order[at], order[before])
     if not rules.accepts(page, later) {
       prove nodes.inner.edges[order[before]].has(order[at])
+
+      // So their inner ranks tie too, and they're on a circle where nothing accepts.
       route_is_chain(nodes, :inner, plain, order[at], order[before])
     }
   }
