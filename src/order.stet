@@ -20,17 +20,13 @@ pub fn rerun_order(page: ImportGraph, stale: [Int]) -> List<Text> {
   // one has all the imports, the middle one leaves out the lazy imports, and the inner one also
   // leaves out the imports that lead to a self-accepting module.
   modules = stale.sorted_by(module => page.load_positions[module])
-  middle = Ranking(imports_among(page, modules, :ordinary_import))
-  inner = Ranking(without_self_accepting(page, modules, middle.edges))
+  ordinary = imports_among(page, modules, :ordinary_import)
+  inner = Ranking(without_self_accepting(page, modules, ordinary))
+  middle = Ranking(ordinary)
 
   // Many patches have no lazy imports, and are spared a third search.
   has_lazy = modules.any(module => not page.lazy_imports[module].is_empty())
-  outer: read Ranking = if has_lazy {
-    Ranking(imports_among(page, modules, :any_import))
-  } else {
-    middle
-  }
-
+  outer = if has_lazy { Ranking(imports_among(page, modules, :any_import)) } else { copy middle }
   order = sort_nodes(outer.ranks, middle.ranks, inner.ranks)
   rerun = order.map(node => page.modules[modules[node]].name)
   prove rules.has_names_of(page, rerun, modules)
@@ -42,14 +38,14 @@ pub fn rerun_order(page: ImportGraph, stale: [Int]) -> List<Text> {
   rerun
 }
 
-// One level's edges, and the rank of each node by those. The members of a circle share a rank.
-data Ranking { edges: List<List<Int>>, ranks: List<Int> }
+// The rank of each node by one level's edges. The members of a circle share a rank. Only the proof
+// keeps the edges, so a large patch doesn't hold those of all three levels at once.
+data Ranking { edges: ProofOnly<List<List<Int>>>, ranks: List<Int> }
 
 fn Ranking.new(take edges: List<List<Int>>) -> Ranking {
   proved require circles.is_graph(edges)
 
-  ranks = circles.rank(edges)
-  Ranking { edges, ranks }
+  Ranking { edges: proof_only(edges), ranks: circles.rank(edges) }
 }
 
 fn imports_among(page: ImportGraph, modules: [Int], via: Via) -> List<List<Int>> {
